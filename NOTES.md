@@ -1,0 +1,22 @@
+# Notes
+
+## Open questions
+- **What if no baseline has a majority?** The spec doesn't say. The core holds a runoff, in which
+  every member backs the baseline that had the most votes. Among equals, that's the first in byte
+  order, so `1.10` beats `1.9`.
+- **What does a restart erase?** Everything but the server's own line of the roster and its
+  decision, which are taken to be on its disk. It finds the core again from its own contacts.
+- **Can a server be gone for good?** No, every stopped server comes back. Nobody can tell that a
+  group's contacts never lead outside it until each of them has answered.
+- **Who rejects two cores?** The command does, before any server starts. The servers couldn't: no
+  member of one core ever hears of the other.
+
+## What must always hold
+1. A server claims to be in the core only when everyone it can reach can also reach it, and says
+   that it's outside only when someone can't.
+2. Contact lists that produce separate cores are rejected with every core named, and lists that
+   produce one core are accepted.
+3. Every server that decides chooses the same baseline, and a member of the core proposed it.
+4. A baseline that more than half of the core proposed wins. Servers outside the core have no say.
+5. A server never takes back or changes its decision, even across a restart.
+6. Once the restarts stop, every server finds out where it stands, and decides.
