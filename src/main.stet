@@ -1,0 +1,50 @@
+// strangers [FILE]
+//
+// Reads a roster of servers from the file, or from standard input, and lists their contacts.
+import cli
+import io
+import system
+import ./roster { Roster }
+
+// Reads a roster, which has a line for each server: NAME proposes BASELINE [knows NAME...]
+data Options {
+  file: cli.File?,  // the roster, which is read from standard input if there's no FILE
+}
+
+Options is cli.Cli { file as "FILE" }
+
+table Exit    | code: u8 {
+  bad_input   | 2
+  lost_output | 3
+}
+
+type Failure { exit: Exit, message: Text }
+
+fn read_roster(file: cli.File?) -> Roster {
+  bytes = io.reader_or_stdin(file?.path()).read_all() catch e {
+    fail Failure { exit: :bad_input, message: "{e}" }
+  }
+
+  text = bytes.utf8() else fail Failure { exit: :bad_input, message: "the roster isn't UTF-8" }
+  Roster.parse(text) catch mistake {
+    fail Failure { exit: :bad_input, message: mistake.message() }
+  }
+}
+
+fn run(options: Options) {
+  roster = read_roster(options.file)
+  io.with_stdout(write => {
+    for listing in roster.listings { write("{listing.name}: {roster.names(listing.contacts)}\n") }
+  }) catch e {
+    fail Failure { exit: :lost_output, message: "the output is incomplete: {e}" }
+  }
+}
+
+fn main() -> u8 {
+  options = cli.read<Options>("strangers") catch e { return cli.report(e) }
+  run(options) catch failure {
+    return io.report(failure.exit.code, "strangers: {system.unquoted_line(failure.message)}")
+  }
+
+  0
+}

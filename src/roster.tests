@@ -1,0 +1,34 @@
+test "a contact may be listed before or after the server that knows it" {
+  roster = Roster.parse("a proposes x knows c b\nb proposes y knows a\nc proposes x")
+  expect roster.listings == [
+    Listing { name: "a", proposal: "x", contacts: [2, 1] },
+    Listing { name: "b", proposal: "y", contacts: [0] },
+    Listing { name: "c", proposal: "x", contacts: [] },
+  ]
+}
+
+test "comments, blank lines, tabs, CR LF and a byte-order mark are skipped" {
+  roster = Roster.parse("\u{feff}# servers\r\n\r\n\té  proposes\tc#-9 knows # nobody yet\r\n")
+  expect roster.listings == [Listing { name: "é", proposal: "c#-9", contacts: [] }]
+}
+
+test "a server may be named after a keyword" {
+  roster = Roster.parse("knows proposes proposes knows knows")
+  expect roster.listings == [Listing { name: "knows", proposal: "proposes", contacts: [0] }]
+}
+
+fn complaint(text: Str) -> Text {
+  _ = Roster.parse(text) catch mistake { return mistake.message() }
+  "accepted"
+}
+
+test complaint {
+  ""                           => "the roster lists no servers"
+  "# nobody\n"                 => "the roster lists no servers"
+  "\na proposes"               => "line 2: expected NAME proposes BASELINE [knows NAME...]"
+  "a proposes forge 47"        => "line 1: expected NAME proposes BASELINE [knows NAME...]"
+  "a knows b"                  => "line 1: expected NAME proposes BASELINE [knows NAME...]"
+  "a proposes x\na proposes y" => "line 2: a is already listed"
+  "a proposes x knows A"       => "line 1: the contact A has no line of its own"
+  "a proposes \u{1b}[2J"       => "line 1: there's a character that can't be printed"
+}
