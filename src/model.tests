@@ -1,0 +1,33 @@
+// Generated rosters, and the spec's rules worked out in a slow and obvious way.
+import ./roster { Id, Roster }
+
+pub type Mod = fabric | forge | quilt
+pub type Pick = Int where 0 <= it < 60
+pub data Sketch { proposal: Mod, contacts: List<Pick> } where contacts.size <= 3
+pub type Sketches = List<Sketch> where 1 <= it.size <= 7
+
+// The servers are named s0, s1 and so on. A server may know itself, or list a contact twice.
+pub fn roster_of(sketches: [Sketch]) -> Roster {
+  var text = ""
+  for id, sketch in sketches {
+    contacts = sketch.contacts.map(pick => "s{pick % sketches.size}").join(" ")
+    text.add("s{id} proposes {sketch.proposal.name} knows {contacts}\n")
+  }
+
+  Roster.parse(text)
+}
+
+pub fn reachable(roster: Roster, start: Id) -> List<Id> {
+  var reached: List<Id> = [start]
+  for _ in roster.listings {
+    for id in copy reached {
+      for contact in roster.listings[id].contacts { reached.push_unique(contact) }
+    }
+  }
+
+  reached.sorted()
+}
+
+pub fn is_in_core(roster: Roster, server: Id) -> Bool {
+  reachable(roster, server).all(other => reachable(roster, other).has(server))
+}

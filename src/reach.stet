@@ -1,0 +1,99 @@
+// What "reach" and "core" mean. The claims are written in these terms, and none of this runs.
+import ./roster { Id, Roster }
+
+pub spec fn knows(roster: Roster, server: Id, contact: Id) -> Bool {
+  server < roster.listings.size and roster.listings[server].contacts.has(contact)
+}
+
+spec data Hops { count: Int }
+
+spec fn reaches_in(roster: Roster, start: Id, goal: Id, hops: Int) -> Bool {
+  if hops <= 0 { return start == goal }
+  any via in 0..roster.listings.size {
+    reaches_in(roster, start, via, hops - 1) and knows(roster, via, goal)
+  }
+}
+
+// Some chain of contacts leads from `start` to `goal`. Every server reaches itself.
+pub spec fn reaches(roster: Roster, start: Id, goal: Id) -> Bool {
+  opaque
+  any hops: Hops { reaches_in(roster, start, goal, hops.count) }
+}
+
+// Everyone that this server can reach can also reach it.
+pub spec fn is_in_core(roster: Roster, server: Id) -> Bool {
+  every other in 0..roster.listings.size {
+    if reaches(roster, server, other) { reaches(roster, other, server) }
+  }
+}
+
+proof fn reaches_by(roster: Roster, start: Id, goal: Id, hops: Hops) {
+  require reaches_in(roster, start, goal, hops.count)
+  claim reaches(roster, start, goal)
+}
+
+pub proof fn reaches_itself(roster: Roster, server: Id) {
+  claim reaches(roster, server, server)
+
+  reaches_by(roster, server, server, Hops { count: 0 })
+}
+
+pub proof fn reaches_contact(roster: Roster, start: Id, via: Id, goal: Id) {
+  require reaches(roster, start, via), knows(roster, via, goal)
+  claim reaches(roster, start, goal)
+
+  prove every hops: Hops {
+    if reaches_in(roster, start, via, hops.count) { reaches(roster, start, goal) }
+  } by {
+    reaches_by(roster, start, goal, Hops { count: max(hops.count, 0) + 1 })
+  }
+}
+
+// No contact of the group leads outside it.
+pub spec fn is_closed(roster: Roster, group: fn(Id) -> Bool) -> Bool {
+  every member in 0..roster.listings.size {
+    every contact in roster.listings[member].contacts {
+      if group(member) { group(contact) }
+    }
+  }
+}
+
+proof fn stays_inside_for(roster: Roster, group: fn(Id) -> Bool, start: Id, goal: Id, hops: Int) {
+  require is_closed(roster, group), group(start), reaches_in(roster, start, goal, hops)
+  claim group(goal)
+  decreases max(hops, 0)
+
+  if hops > 0 {
+    prove every via in 0..roster.listings.size {
+      if reaches_in(roster, start, via, hops - 1) { group(via) }
+    } by {
+      stays_inside_for(roster, group, start, via, hops - 1)
+    }
+  }
+}
+
+pub proof fn stays_inside(roster: Roster, group: fn(Id) -> Bool, start: Id, goal: Id) {
+  require is_closed(roster, group), group(start)
+  claim if reaches(roster, start, goal) { group(goal) }
+
+  prove every hops: Hops {
+    if reaches_in(roster, start, goal, hops.count) { group(goal) }
+  } by {
+    stays_inside_for(roster, group, start, goal, hops.count)
+  }
+}
+
+pub proof fn reaches_through(roster: Roster, start: Id, via: Id, goal: Id) {
+  require reaches(roster, start, via), reaches(roster, via, goal)
+  claim reaches(roster, start, goal)
+
+  prove every member in 0..roster.listings.size {
+    every contact in roster.listings[member].contacts {
+      if reaches(roster, start, member) { reaches(roster, start, contact) }
+    }
+  } by {
+    reaches_contact(roster, start, member, contact)
+  }
+
+  stays_inside(roster, id => reaches(roster, start, id), via, goal)
+}
