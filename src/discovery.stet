@@ -1,6 +1,6 @@
 // How one server works out whether it's in the core. It collects the contact list of everyone it
 // hears of, and when none is missing, it checks whether they all lead back to it.
-import ./reach { is_in_core, knows, reaches }
+import ./reach { is_in_core, knows, reachable, reaches }
 import ./roster { Id, Roster }
 
 pub type Standing =
@@ -66,23 +66,15 @@ pub fn Discovery.is_complete(self) -> Bool { @unanswered.is_empty() }
 // The servers whose lists it holds, including itself, in the roster's order.
 pub fn Discovery.found(self) -> List<Id> {
   // In the end, those are just the servers that it can reach.
-  claim if @is_complete() {
-    result == range_list(0, @roster.listings.size).filter(id => reaches(@roster, @me, id))
-  }
+  claim if @is_complete() { result == reachable(@roster, @me) }
 
   found = @lists.keys().sorted()
   proof if @is_complete() {
     found_everyone(self)
-    spec reachable = range_list(0, @roster.listings.size).filter(id => reaches(@roster, @me, id))
+    reach.reachable_has(@roster, @me)
     prove every id in found { @lists.has(id) }
-    prove every id in found { reachable.has(id) } by {
-      prove id < @roster.listings.size and reaches(@roster, @me, id)
-      prove range_list(0, @roster.listings.size)[id] == id
-    }
-
-    prove every id in reachable { @lists.has(id) }
-    prove every id in reachable { found.has(id) }
-    same_members_sorted(found, reachable, (a, b) => a < b)
+    prove every id in reachable(@roster, @me) { found.has(id) }
+    same_members_sorted(found, reachable(@roster, @me), (a, b) => a < b)
   }
 
   found

@@ -1,9 +1,10 @@
 // strangers [FILE]
 //
-// Reads a roster of servers from the file, or from standard input, and lists their contacts.
+// Reads a roster of servers from the file, or from standard input, and names its core.
 import cli
 import io
 import system
+import ./community { Community }
 import ./roster { Roster }
 
 // Reads a roster, which has a line for each server: NAME proposes BASELINE [knows NAME...]
@@ -13,9 +14,10 @@ data Options {
 
 Options is cli.Cli { file as "FILE" }
 
-table Exit    | code: u8 {
-  bad_input   | 2
-  lost_output | 3
+table Exit       | code: u8 {
+  separate_cores | 1
+  bad_input      | 2
+  lost_output    | 3
 }
 
 type Failure { exit: Exit, message: Text }
@@ -31,11 +33,17 @@ fn read_roster(file: cli.File?) -> Roster {
   }
 }
 
+fn admit(roster: Roster) -> Community {
+  Community.of(roster) catch separate {
+    named = separate.cores.map(core => "\{{roster.names(core)}}").join(" and ")
+    message = "the contact lists produce {separate.cores.size} separate cores: {named}"
+    fail Failure { exit: :separate_cores, message }
+  }
+}
+
 fn run(options: Options) {
-  roster = read_roster(options.file)
-  io.with_stdout(write => {
-    for listing in roster.listings { write("{listing.name}: {roster.names(listing.contacts)}\n") }
-  }) catch e {
+  community = admit(read_roster(options.file))
+  io.with_stdout(write => write("Core: {community.roster.names(community.core)}\n")) catch e {
     fail Failure { exit: :lost_output, message: "the output is incomplete: {e}" }
   }
 }

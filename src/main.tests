@@ -9,8 +9,18 @@ fn with_tool(scene: fn()) {
 
 test "the roster comes from a file or from standard input" with scenarios {
   with_tool(() => {
-    expect run_command("pair") == CommandResult { stdout: "a: b\nb: a\n" }
+    expect run_command("pair") == CommandResult { stdout: "Core: a, b\n" }
     expect run_command("", input: pair) == run_command("pair")
+  })
+}
+
+test "separate cores exit with 1, and each is named" with scenarios {
+  with_tool(() => {
+    bridged = pair + "bridge proposes x knows a c\nc proposes x knows d\nd proposes x knows c"
+    expect run_command("", input: bridged) == CommandResult {
+      exit_code: 1,
+      stderr: "strangers: the contact lists produce 2 separate cores: \{a, b} and \{c, d}\n",
+    }
   })
 }
 

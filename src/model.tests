@@ -31,3 +31,13 @@ pub fn reachable(roster: Roster, start: Id) -> List<Id> {
 pub fn is_in_core(roster: Roster, server: Id) -> Bool {
   reachable(roster, server).all(other => reachable(roster, other).has(server))
 }
+
+// In the order of their first members.
+pub fn cores(roster: Roster) -> List<List<Id>> {
+  var cores = List<List<Id>>()
+  for id in 0..roster.listings.size {
+    if is_in_core(roster, id) { cores.push_unique(reachable(roster, id)) }
+  }
+
+  cores
+}

@@ -27,6 +27,26 @@ pub spec fn is_in_core(roster: Roster, server: Id) -> Bool {
   }
 }
 
+pub spec fn reachable(roster: Roster, start: Id) -> [Id] {
+  range_list(0, roster.listings.size).filter(id => reaches(roster, start, id))
+}
+
+// The group is all that some member of a core can reach, so its contacts never lead outside it.
+pub spec fn is_a_core(roster: Roster, group: [Id]) -> Bool {
+  any server in 0..roster.listings.size {
+    is_in_core(roster, server) and group == reachable(roster, server)
+  }
+}
+
+// Any two servers that are in a core are in the same one.
+pub spec fn has_one_core(roster: Roster) -> Bool {
+  every one in 0..roster.listings.size {
+    every other in 0..roster.listings.size {
+      if is_in_core(roster, one) and is_in_core(roster, other) { reaches(roster, one, other) }
+    }
+  }
+}
+
 proof fn reaches_by(roster: Roster, start: Id, goal: Id, hops: Hops) {
   require reaches_in(roster, start, goal, hops.count)
   claim reaches(roster, start, goal)
@@ -96,4 +116,36 @@ pub proof fn reaches_through(roster: Roster, start: Id, via: Id, goal: Id) {
   }
 
   stays_inside(roster, id => reaches(roster, start, id), via, goal)
+}
+
+pub proof fn reachable_has(roster: Roster, start: Id) {
+  claim every id in reachable(roster, start) {
+    id < roster.listings.size and reaches(roster, start, id)
+  }
+
+  claim every id in 0..roster.listings.size {
+    if reaches(roster, start, id) { reachable(roster, start).has(id) }
+  } by {
+    prove range_list(0, roster.listings.size)[id] == id
+  }
+}
+
+// All whom a member of a core can reach are in that core too.
+pub proof fn shares_core(roster: Roster, member: Id, other: Id) {
+  require other < roster.listings.size, is_in_core(roster, member), reaches(roster, member, other)
+  claim is_in_core(roster, other)
+  claim reachable(roster, other) == reachable(roster, member)
+
+  prove every id in 0..roster.listings.size {
+    if reaches(roster, other, id) { reaches(roster, member, id) and reaches(roster, id, other) }
+  } by {
+    reaches_through(roster, member, other, id)
+    reaches_through(roster, id, member, other)
+  }
+
+  prove every id in 0..roster.listings.size {
+    if reaches(roster, member, id) { reaches(roster, other, id) }
+  } by {
+    reaches_through(roster, other, member, id)
+  }
 }

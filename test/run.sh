@@ -19,9 +19,13 @@ expect_text() {
 }
 
 printf 'a proposes x knows b\nb proposes x knows a\n' > in
-printf 'a: b\nb: a\n' > expected
+printf 'Core: a, b\n' > expected
 expect_exit 0 "$PROGRAM" in
 diff expected out
+
+printf 'a proposes x\nb proposes x\n' > apart
+expect_exit 1 "$PROGRAM" apart
+expect_text err '2 separate cores: {a} and {b}'
 
 expect_exit 2 "$PROGRAM" missing
 expect_text err 'no such file or folder'
