@@ -1,0 +1,38 @@
+// Members 0, 1, 2 and so on vote for these words, and those with a `-` haven't voted.
+fn poll_of(votes: Str) -> Poll {
+  words = votes.words().list()
+  var poll = Poll.new(List.filled_by(words.size, seat => Id(seat)))
+  for voter, word in words {
+    if word != "-" { poll.record(voter, word) }
+  }
+
+  poll
+}
+
+fn x_has_majority(votes: Str) -> Bool { poll_of(votes).has_majority("x") }
+
+test x_has_majority {
+  "x"         => true
+  "x -"       => false
+  "x x -"     => true
+  "x x y y"   => false
+  "x x - - -" => false
+  "x y x - x" => true
+}
+
+fn front_runner_of(votes: Str) -> Text { poll_of(votes).front_runner() }
+
+test front_runner_of {
+  "z"         => "z"
+  "z y x z"   => "z"
+  "z y z y x" => "y"
+  "1.9 1.10"  => "1.10"
+}
+
+test "a member's vote counts once, and a stranger's never" {
+  var poll = Poll.new([2, 4, 6])
+  for voter in [4, 4, 0, 3, 7] { poll.record(voter, "x") }
+  poll.record(4, "y")
+  expect poll.support("x") == 1 and poll.support("y") == 0
+  expect poll.yet_to_vote() == [2, 6] and not poll.is_complete()
+}
