@@ -47,6 +47,10 @@ pub spec fn has_one_core(roster: Roster) -> Bool {
   }
 }
 
+pub spec fn core_members(roster: Roster) -> [Id] {
+  range_list(0, roster.listings.size).filter(id => is_in_core(roster, id))
+}
+
 proof fn reaches_by(roster: Roster, start: Id, goal: Id, hops: Hops) {
   require reaches_in(roster, start, goal, hops.count)
   claim reaches(roster, start, goal)
@@ -148,4 +152,20 @@ pub proof fn shares_core(roster: Roster, member: Id, other: Id) {
   } by {
     reaches_through(roster, other, member, id)
   }
+}
+
+// If there's one core, each member can reach just its members, so they all agree on who votes.
+pub proof fn member_finds_the_core(roster: Roster, member: Id) {
+  require has_one_core(roster), member < roster.listings.size, is_in_core(roster, member)
+  claim reachable(roster, member) == core_members(roster)
+  claim core_members(roster).has(member)
+
+  prove every id in 0..roster.listings.size {
+    if reaches(roster, member, id) { is_in_core(roster, id) }
+  } by {
+    shares_core(roster, member, id)
+  }
+
+  reaches_itself(roster, member)
+  reachable_has(roster, member)
 }

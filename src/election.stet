@@ -1,0 +1,131 @@
+// The core's vote, as one member sees it. In the first round each member votes for its own
+// proposal. If all have voted and nothing has a majority, they all back the front-runner in a
+// runoff.
+//
+// A member's vote in either round follows from the roster alone, so one that forgets the election
+// and starts again can't contradict itself.
+import ./poll { Poll, leads }
+import ./reach { core_members, is_in_core }
+import ./roster { Baseline, Id, Roster }
+
+pub type Round = first | runoff
+pub data Vote { round: Round, baseline: Baseline }
+
+// The votes that decided the election.
+pub data Majority { vote: Vote, count: Size, core_size: Size } where 2 * count > core_size
+
+// What the members of the core proposed.
+pub spec fn proposals(roster: Roster) -> [Baseline] {
+  core_members(roster).map(id => roster.listings[id].proposal)
+}
+
+// The baseline that the most members of the core proposed, or among equals, the first in byte
+// order.
+pub spec fn is_winner(roster: Roster, baseline: Baseline) -> Bool {
+  opaque
+  leads(proposals(roster), baseline)
+}
+
+// This is how the rules have that server vote.
+pub spec fn is_honest(roster: Roster, voter: Id, round: Round, baseline: Baseline) -> Bool {
+  match round {
+    :first => voter < roster.listings.size and baseline == roster.listings[voter].proposal
+    :runoff => is_winner(roster, baseline)
+  }
+}
+
+pub type Election {
+  pub readonly roster: ProofOnly<Roster>,
+  pub readonly me: Id,
+  proposal: Baseline,
+  runoff_vote: Baseline? = none,
+  // The count of the current round.
+  poll: Poll,
+}
+  claim @poll.members == core_members(@roster)
+  claim is_honest(@roster, @me, :first, @proposal)
+  claim if @runoff_vote is some(baseline) { is_winner(@roster, baseline) }
+  claim every seat, vote in @poll.votes {
+    if vote is some(baseline) {
+      is_honest(
+        @roster,
+        @poll.members[seat],
+        if @runoff_vote is none { :first } else { :runoff },
+        baseline,
+      )
+    }
+  }
+
+// In each round a member has to collect every vote, including its own.
+pub fn Election.new(roster: ProofOnly<Roster>, me: Id, proposal: Str, core: [Id]) -> Election {
+  proved require core == core_members(roster) and is_honest(roster, me, :first, proposal)
+  claim result.roster == roster and result.me == me
+
+  Election { roster, me, proposal, poll: Poll.new(core) }
+}
+
+pub fn Election.round(self) -> Round {
+  if @runoff_vote is none { :first } else { :runoff }
+}
+
+pub fn Election.yet_to_vote(self) -> List<Id> { @poll.yet_to_vote() }
+
+// This member's own vote, or none if it hasn't reached that round.
+pub fn Election.own_vote(self, round: Round) -> Vote? {
+  claim if result is some(vote) { is_honest(@roster, @me, vote.round, vote.baseline) }
+
+  match round {
+    :first => Vote { round, baseline: @proposal }
+    :runoff => Vote { round, baseline: try @runoff_vote }
+  }
+}
+
+// Counts a vote if it's for the current round, and starts the runoff if that's now needed.
+pub fn Election.count(edit self, voter: Id, vote: Vote) -> Majority? {
+  proved require is_honest(@roster, voter, vote.round, vote.baseline)
+  claim @roster == old @roster and @me == old @me
+  claim if result is some(majority) { is_winner(@roster, majority.vote.baseline) }
+
+  if vote.round != @round() { return none }
+  @poll.record(voter, vote.baseline)
+  prove if vote.round == :first { @poll.is_part_of(proposals(@roster)) }
+  if @poll.has_majority(vote.baseline) {
+    proof if vote.round == :first {
+      poll.majority_is_final(@poll, proposals(@roster), vote.baseline)
+    }
+
+    return Majority { vote, count: @poll.support(vote.baseline), core_size: @poll.members.size }
+  }
+
+  if vote.round == :first and @poll.is_complete() {
+    front_runner = @poll.front_runner()
+    @poll = Poll.new(@poll.members)
+    @runoff_vote = front_runner
+  }
+
+  none
+}
+
+// No two baselines both win.
+pub proof fn one_winner(roster: Roster, one: Baseline, other: Baseline) {
+  require is_winner(roster, one), is_winner(roster, other)
+  claim one == other
+
+  poll.only_one_leads(proposals(roster), one, other)
+}
+
+// The winner was proposed by a member of the core.
+pub proof fn winner_was_proposed(roster: Roster, winner: Baseline) {
+  require is_winner(roster, winner)
+  claim any id in 0..roster.listings.size {
+    is_in_core(roster, id) and roster.listings[id].proposal == winner
+  }
+}
+
+// A baseline that more than half of the core proposed is the winner.
+pub proof fn majority_wins(roster: Roster, baseline: Baseline) {
+  require 2 * proposals(roster).count_of(baseline) > core_members(roster).size
+  claim is_winner(roster, baseline)
+
+  poll.majority_leads(proposals(roster), baseline)
+}

@@ -1,0 +1,46 @@
+// An election among servers on a ring who propose these words, as the first of them sees it.
+fn election_of(proposals: Str) -> Election {
+  words = proposals.words().list()
+  var text = ""
+  for id, word in words {
+    text.add("s{id} proposes {word} knows s{(id + 1) % words.size}\n")
+  }
+
+  Election.new(
+    proof_only(Roster.parse(text)),
+    0,
+    words[0],
+    List.filled_by(words.size, id => Id(id)),
+  )
+}
+
+fn first(baseline: Str) -> Vote { Vote { round: :first, baseline } }
+fn runoff(baseline: Str) -> Vote { Vote { round: :runoff, baseline } }
+
+test "a majority decides without waiting for the rest" {
+  var election = election_of("x y y")
+  expect election.count(1, first("y")) is none
+  expect election.count(2, first("y")) == Majority { vote: first("y"), count: 2, core_size: 3 }
+  expect election.own_vote(:runoff) is none
+}
+
+test "a tie goes to a runoff, which needs a majority too" {
+  var election = election_of("y y x x")
+  for voter, baseline in ["y", "y", "x", "x"] {
+    expect election.round() == :first
+    expect election.count(voter, first(baseline)) is none
+  }
+
+  expect election.round() == :runoff and election.yet_to_vote() == [0, 1, 2, 3]
+  expect election.own_vote(:first) == first("y") and election.own_vote(:runoff) == runoff("x")
+  expect election.count(0, runoff("x")) is none and election.count(1, runoff("x")) is none
+  expect election.count(2, first("x")) is none  // It's a late copy from the first round.
+  expect election.count(3, runoff("x")) == Majority { vote: runoff("x"), count: 3, core_size: 4 }
+}
+
+test "after a restart, a late runoff vote isn't counted in the first round" {
+  var election = election_of("x y")
+  expect election.count(1, runoff("x")) is none
+  expect election.count(0, first("x")) is none
+  expect election.yet_to_vote() == [1]
+}
