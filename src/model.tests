@@ -41,3 +41,28 @@ pub fn cores(roster: Roster) -> List<List<Id>> {
 
   cores
 }
+
+pub fn winner(roster: Roster) -> Text {
+  proposals = cores(roster)[0].map(id => roster.listings[id].proposal)
+  var best = ""
+  for proposal in proposals.sorted() {
+    if proposals.count(each => each == proposal) > proposals.count(each => each == best) {
+      best = proposal
+    }
+  }
+
+  best
+}
+
+// Adds contacts that put the first few servers on a ring, and lead all the rest to it. So a core of
+// several members is common, and there's never a second core.
+pub fn roster_with_one_core(sketches: [Sketch], ring: Pick) -> Roster {
+  ring_size = 1 + ring % sketches.size
+  var joined = copy sketches
+  for id in 0..joined.size {
+    next = if id < ring_size { (id + 1) % ring_size } else { id - 1 }
+    joined[id].contacts = joined[id].contacts.first_items(2) + [Pick(next)]
+  }
+
+  roster_of(joined)
+}

@@ -1,0 +1,167 @@
+// The rules that each server follows. It starts with its own listing, and learns the rest from
+// messages. Each method returns the messages to send, so there's no clock or network here.
+import ./discovery { Discovery, Standing, is_right }
+import ./election { Election, Majority, Round, Vote, is_honest, is_winner }
+import ./message { Envelope, Message, are_true, is_true }
+import ./reach { has_one_core }
+import ./roster { Baseline, Id, Listing, Roster }
+
+pub type Basis = counted(Majority) | told_by(Id)
+pub data Decision { baseline: Baseline, basis: Basis }
+
+pub type Server {
+  // The truth, which only the claims can read.
+  pub readonly roster: ProofOnly<Roster>,
+  pub readonly id: Id,
+  listing: Listing,
+  pub readonly decision: Decision? = none,
+  pub readonly discovery: Discovery,
+  pub readonly standing: Standing? = none,
+  election: Election? = none,
+}
+  // A server that says whether it's in the core is right.
+  claim if @standing is some(standing) { is_right(@roster, @id, standing) }
+
+  // A server that decides chooses the winner, and keeps to it.
+  claim if @decision is some(decision) { is_winner(@roster, decision.baseline) }
+  claim every method { old @decision is none or @decision == old @decision }
+
+  claim has_one_core(@roster)
+  claim @id < @roster.listings.size and @listing == @roster.listings[@id]
+  claim @discovery.roster == @roster and @discovery.me == @id
+  claim @standing is none or @discovery.is_complete()
+  claim if @election is some(election) { election.roster == @roster and election.me == @id }
+  claim every method { @roster == old @roster and @id == old @id }
+
+// It does nothing until its first `tick`.
+pub fn Server.new(roster: ProofOnly<Roster>, id: Id, listing: Listing) -> Server {
+  proved require has_one_core(roster)
+    and id < roster.listings.size
+    and listing == roster.listings[id]
+  claim result.roster == roster and result.id == id
+
+  Server { roster, id, listing, discovery: Discovery.new(roster, id, listing.contacts) }
+}
+
+// It has nothing left to ask, though it still answers others.
+pub fn Server.is_settled(self) -> Bool { @standing is not none and @decision is not none }
+
+// Asks every question that's still unanswered. Call this at the start, and then at intervals.
+pub fn Server.tick(edit self) -> List<Envelope> {
+  claim are_true(@roster, result)
+
+  if @standing is none and @discovery.is_complete() { @take_stand() }
+  @open_questions()
+}
+
+pub fn Server.receive(edit self, envelope: Envelope) -> List<Envelope> {
+  proved require is_true(@roster, envelope)
+  claim are_true(@roster, result)
+
+  sender = envelope.sender
+  match envelope.message {
+    :ask_contacts => @address([sender], :contacts(@listing.contacts))
+    :contacts(contacts) => @receive_contacts(sender, contacts)
+    :ask_vote(round) => @answer_with_vote(sender, round)
+    :vote(vote) => @receive_vote(sender, vote)
+    :ask_choice => @answer_with_choice(sender)
+    :choice(baseline) => {
+      @decide(Decision { baseline, basis: :told_by(sender) })
+      []
+    }
+  }
+}
+
+fn Server.open_questions(self) -> List<Envelope> {
+  claim are_true(@roster, result)
+
+  if @standing is none { return @address(@discovery.unanswered.keys(), :ask_contacts) }
+  if @decision is not none { return [] }
+  if @election is some(election) {
+    return @address(election.yet_to_vote(), :ask_vote(election.round()))
+  }
+
+  // One of its contacts is nearer to the core than it is, and so will hear the choice before it.
+  @address(@listing.contacts, :ask_choice)
+}
+
+fn Server.receive_contacts(edit self, sender: Id, contacts: [Id]) -> List<Envelope> {
+  proved require sender < @roster.listings.size and contacts == @roster.listings[sender].contacts
+  claim are_true(@roster, result)
+
+  if @standing is not none { return [] }
+  strangers = @discovery.learn(sender, contacts)
+  if not @discovery.is_complete() { return @address(strangers, :ask_contacts) }
+  @take_stand()
+  @open_questions()
+}
+
+fn Server.take_stand(edit self) {
+  require @discovery.is_complete()
+
+  @standing = @discovery.standing()
+  if @standing != :core { return }
+  proof reach.member_finds_the_core(@roster, @id)
+  @election = Election.new(@roster, @id, @listing.proposal, @discovery.found())
+  @count_own_vote()
+}
+
+fn Server.receive_vote(edit self, voter: Id, vote: Vote) -> List<Envelope> {
+  proved require is_honest(@roster, voter, vote.round, vote.baseline)
+  claim are_true(@roster, result)
+
+  round = @election?.round()
+  @count(voter, vote)
+  if @election?.round() == round { return [] }
+  @count_own_vote()
+  @open_questions()
+}
+
+fn Server.count_own_vote(edit self) {
+  if @election is some(election) and election.own_vote(election.round()) is some(vote) {
+    @count(@id, vote)
+  }
+}
+
+fn Server.count(edit self, voter: Id, vote: Vote) {
+  proved require is_honest(@roster, voter, vote.round, vote.baseline)
+
+  edit election = @election else return
+  majority = election.count(voter, vote) else return
+  @decide(Decision { baseline: majority.vote.baseline, basis: :counted(majority) })
+}
+
+fn Server.decide(edit self, decision: Decision) {
+  proved require is_winner(@roster, decision.baseline)
+
+  if @decision is none { @decision = decision }
+}
+
+// A member that has decided stops collecting votes, so it may never reach the runoff. It gives the
+// choice instead, or the asker could wait for ever.
+fn Server.answer_with_vote(self, asker: Id, round: Round) -> List<Envelope> {
+  proved require asker < @roster.listings.size
+  claim are_true(@roster, result)
+
+  if @election is some(election) and election.own_vote(round) is some(vote) {
+    return @address([asker], :vote(vote))
+  }
+
+  @answer_with_choice(asker)
+}
+
+fn Server.answer_with_choice(self, asker: Id) -> List<Envelope> {
+  proved require asker < @roster.listings.size
+  claim are_true(@roster, result)
+
+  decision = @decision else return []
+  @address([asker], :choice(decision.baseline))
+}
+
+fn Server.address(self, receivers: [Id], message: Message) -> List<Envelope> {
+  claim every envelope in result {
+    envelope.sender == @id and receivers.has(envelope.receiver) and envelope.message == message
+  }
+
+  receivers.map(receiver => Envelope { sender: @id, receiver, message })
+}

@@ -1,0 +1,109 @@
+import sim
+import ./model
+
+// The servers, on a network whose every move the test makes.
+type Bench { servers: List<Server>, mail: List<Envelope> = [] }
+
+fn Bench.new(roster: Roster) -> Bench {
+  var servers = List<Server>()
+  for id, listing in roster.listings { servers.push(Server.new(proof_only(roster), id, listing)) }
+  Bench { servers }
+}
+
+fn Bench.tick(edit self, id: Int) { @mail += @servers[id].tick() }
+
+fn Bench.deliver(edit self, envelope: Envelope) {
+  @mail += @servers[envelope.receiver].receive(envelope)
+}
+
+// Ticks every server, and delivers all the mail that leads to, apart from what `is_lost`.
+fn Bench.exchange(edit self, is_lost: fn(Envelope) -> Bool) {
+  for id in 0..@servers.size { @tick(id) }
+  while @mail.pop() is some(envelope) {
+    if not is_lost(envelope) { @deliver(envelope) }
+  }
+}
+
+fn Bench.choices(self) -> List<Text> { @servers.map(server => server.decision?.baseline else "-") }
+
+const triangle = "a proposes x knows b\nb proposes y knows c\nc proposes y knows a\n"
+
+test "a server that's alone decides at once, without a message" {
+  var bench = Bench.new(Roster.parse("a proposes x"))
+  bench.tick(0)
+  expect bench.mail == [] and bench.choices() == ["x"]
+}
+
+test "nobody takes a stand while a contact list is missing" {
+  var bench = Bench.new(Roster.parse(triangle))
+  for _ in 0..5 { bench.exchange(envelope => envelope.sender == 2) }
+  expect bench.servers.all(server => server.standing is none and server.decision is none)
+}
+
+test "a majority decides though the rest of the core falls silent after discovery" {
+  var bench = Bench.new(Roster.parse(triangle))
+  bench.exchange(envelope => envelope.message is :vote(_))
+  expect bench.choices() == ["-", "-", "-"]
+  bench.exchange(envelope => envelope.sender == 0 or envelope.receiver == 0)
+  expect bench.choices() == ["-", "y", "y"]
+}
+
+test "servers outside the core have no say, and hear the choice from their contacts" {
+  var bench = Bench.new(Roster.parse("a proposes z\nb proposes x knows a\nc proposes x knows b"))
+  for _ in 0..2 { bench.exchange(_ => false) }
+  expect bench.servers.map(server => server.standing) == [:core, :outside(0), :outside(0)]
+  expect bench.servers[2].decision == Decision { baseline: "z", basis: :told_by(1) }
+}
+
+type Move = deliver | duplicate | lose | tick
+
+// Mostly deliveries, so that the servers get far enough for the other moves to matter.
+const moves: List<Move> = [
+  :deliver,
+  :deliver,
+  :deliver,
+  :deliver,
+  :deliver,
+  :deliver,
+  :duplicate,
+  :lose,
+  :tick,
+]
+
+fn Bench.make_a_move(edit self) {
+  id = Sim.below(@servers.size)
+  if @mail.is_empty() { return @tick(id) }
+  at = Sim.below(@mail.size)
+  match sim.one_of(moves) {
+    :deliver => @deliver(@mail.swap_remove(at))
+    :duplicate => @deliver(@mail[at])
+    :lose => _ = @mail.swap_remove(at)
+    :tick => @tick(id)
+  }
+}
+
+test "whatever the network does, nobody is ever wrong, and all settle once it behaves" (
+  sketches: model.Sketches,
+  ring: model.Pick,
+) {
+  roster = model.roster_with_one_core(sketches, ring)
+  (core, winner) = (model.cores(roster)[0], model.winner(roster))
+  var bench = Bench.new(roster)
+  for _ in 0..Sim.below(600) {
+    bench.make_a_move()
+    for server in bench.servers {
+      if server.standing is some(standing) { expect (standing == :core) == core.has(server.id) }
+      if server.decision is some(decision) { expect decision.baseline == winner }
+    }
+  }
+
+  // That's an exchange for discovery, one for each round, and one for each hop out of the core.
+  for _ in 0..sketches.size + 2 { bench.exchange(_ => false) }
+  for server in bench.servers {
+    expect server.is_settled() and server.decision?.baseline == winner
+    expect (server.standing == :core) == core.has(server.id)
+  }
+
+  for id in 0..sketches.size { bench.tick(id) }
+  expect bench.mail == []
+}
