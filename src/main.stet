@@ -1,18 +1,25 @@
-// strangers [FILE]
+// strangers [OPTIONS] [FILE]
 //
-// Reads a roster of servers from the file, or from standard input, and names its core.
+// Reads a roster of servers from the file, or from standard input, simulates their search for a
+// baseline, and reports what each one found and chose.
 import cli
 import io
 import system
 import ./community { Community }
+import ./network { Delay }
+import ./report
 import ./roster { Roster }
+import ./simulation { Conditions }
 
-// Reads a roster, which has a line for each server: NAME proposes BASELINE [knows NAME...]
+// Simulates servers that find their core and let it choose a baseline. The roster has a line for
+// each server: NAME proposes BASELINE [knows NAME...]
 data Options {
-  file: cli.File?,  // the roster, which is read from standard input if there's no FILE
+  file: cli.File?,         // the roster, which is read from standard input if there's no FILE
+  seed: u64 = 1,           // the same seed repeats a run exactly
+  max_delay: Delay = 100,  // the longest that a message takes, in milliseconds
 }
 
-Options is cli.Cli { file as "FILE" }
+Options is cli.Cli { file as "FILE", max_delay as "--max-delay MS" }
 
 table Exit       | code: u8 {
   separate_cores | 1
@@ -43,7 +50,9 @@ fn admit(roster: Roster) -> Community {
 
 fn run(options: Options) {
   community = admit(read_roster(options.file))
-  io.with_stdout(write => write("Core: {community.roster.names(community.core)}\n")) catch e {
+  outcome =
+    simulation.run(community, Conditions { seed: options.seed, max_delay: options.max_delay })
+  io.with_stdout(write => write(report.outcome_text(community, outcome))) catch e {
     fail Failure { exit: :lost_output, message: "the output is incomplete: {e}" }
   }
 }

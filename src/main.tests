@@ -7,10 +7,53 @@ fn with_tool(scene: fn()) {
   scenarios.run(main, autostart: false, files: [("pair", pair)], scene)
 }
 
-test "the roster comes from a file or from standard input" with scenarios {
+// Every message takes 1 ms, so these times can be followed by hand.
+const trio = "a proposes x knows b\nb proposes y knows a\nc proposes z knows b\n"
+const trio_report = """
+  a is in the core
+    found b
+    chose x at 6 ms, on 2 of 2 votes in the runoff
+
+  b is in the core
+    found a
+    chose x at 6 ms, on 2 of 2 votes in the runoff
+
+  c is outside the core: it reaches a, which can't reach it
+    found a, b
+    chose x at 8 ms, as told by b
+
+  Messages: 29 sent
+  Core: a, b
+  Proposals in the core: x (1), y (1)
+  Choice: x
+
+  """
+
+test "reports everyone's discoveries and the choice" with scenarios {
   with_tool(() => {
-    expect run_command("pair") == CommandResult { stdout: "Core: a, b\n" }
+    expect run_command("--max-delay 1", input: trio) == CommandResult { stdout: trio_report }
+    expect run_command("", input: "a proposes x").stdout.starts_with(
+      "a is in the core\n  found no other server\n  chose x at 0 ms, on 1 of 1 votes in the first round\n"
+    )
+  })
+}
+
+const modders: [u8] = embed "../examples/modders.txt"
+
+test "the core's majority wins, though most servers want something else" with scenarios {
+  with_tool(() => {
+    write_file("modders", modders)
+    expect run_command("modders").stdout.ends_with(
+      "Proposals in the core: forge-47 (3), fabric-15 (1), quilt-23 (1)\nChoice: forge-47\n"
+    )
+  })
+}
+
+test "a file and standard input give the same run, and another seed gives another" with scenarios {
+  with_tool(() => {
+    expect run_command("pair").exit_code == 0
     expect run_command("", input: pair) == run_command("pair")
+    expect run_command("pair --seed 2").stdout != run_command("pair").stdout
   })
 }
 
@@ -35,6 +78,13 @@ test "a roster that can't be read exits with 2" with scenarios {
     expect run_command("missing") == bad_input("\"missing\": no such file or folder")
     expect run_command("", input: "a proposes x knows b")
       == bad_input("line 1: the contact b has no line of its own")
+  })
+}
+
+test "an option that's out of range exits with 2" with scenarios {
+  with_tool(() => {
+    expect run_command("pair --max-delay 0")
+      == bad_input("--max-delay must be 1 to 86400000 (see --help)")
   })
 }
 

@@ -19,9 +19,9 @@ expect_text() {
 }
 
 printf 'a proposes x knows b\nb proposes x knows a\n' > in
-printf 'Core: a, b\n' > expected
 expect_exit 0 "$PROGRAM" in
-diff expected out
+expect_text out 'Core: a, b'
+expect_text out 'Choice: x'
 
 printf 'a proposes x\nb proposes x\n' > apart
 expect_exit 1 "$PROGRAM" apart

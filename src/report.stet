@@ -1,0 +1,56 @@
+// Puts a run into words.
+import ./community { Community }
+import ./discovery { Standing }
+import ./election { Round }
+import ./node { Basis }
+import ./roster { Id, Roster }
+import ./simulation { Finding, Outcome }
+
+// A paragraph for each server, and then the result.
+pub fn outcome_text(community: Community, outcome: Outcome) -> Text {
+  var text = ""
+  for id, finding in outcome.findings { text.add(finding_text(community.roster, id, finding)) }
+  text.add("Messages: {outcome.messages_sent} sent\n")
+  text.add("Core: {community.roster.names(community.core)}\n")
+  text.add("Proposals in the core: {proposals_text(community)}\n")
+  text.add("Choice: {outcome.findings[0].decision.baseline}\n")
+  text
+}
+
+fn finding_text(roster: Roster, id: Id, finding: Finding) -> Text {
+  others = finding.found.filter(other => other != id)
+  found = if others.is_empty() { "no other server" } else { roster.names(others) }
+  basis = basis_text(roster, finding.decision.basis)
+  var text = "{roster.name(id)} {standing_text(roster, finding.standing)}\n"
+  text.add("  found {found}\n")
+  text.add("  chose {finding.decision.baseline} at {finding.decided_at} ms, {basis}\n")
+  text + "\n"
+}
+
+fn standing_text(roster: Roster, standing: Standing) -> Text {
+  match standing {
+    :core => "is in the core"
+    :outside(other) => "is outside the core: it reaches {roster.name(other)}, which can't reach it"
+  }
+}
+
+fn basis_text(roster: Roster, basis: Basis) -> Text {
+  match basis {
+    :counted(majority) =>
+      "on {majority.count} of {majority.core_size} votes in {round_text(majority.vote.round)}"
+    :told_by(other) => "as told by {roster.name(other)}"
+  }
+}
+
+table round_text(round: Round) -> Str {
+  :first  => "the first round"
+  :runoff => "the runoff"
+}
+
+// The most popular come first.
+fn proposals_text(community: Community) -> Text {
+  var counts = Map<Text, Int>()
+  for id in community.core { counts.increment(community.roster.listings[id].proposal) }
+  ranked = counts.entry_list().sorted_by(entry => (-entry.value, entry.key[..]))
+  ranked.map(entry => "{entry.key} ({entry.value})").join(", ")
+}
