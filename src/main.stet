@@ -17,6 +17,7 @@ data Options {
   file: cli.File?,         // the roster, which is read from standard input if there's no FILE
   seed: u64 = 1,           // the same seed repeats a run exactly
   max_delay: Delay = 100,  // the longest that a message takes, in milliseconds
+  restarts: u32 = 3,       // how many times a random server goes down and comes back
 }
 
 Options is cli.Cli { file as "FILE", max_delay as "--max-delay MS" }
@@ -50,8 +51,13 @@ fn admit(roster: Roster) -> Community {
 
 fn run(options: Options) {
   community = admit(read_roster(options.file))
-  outcome =
-    simulation.run(community, Conditions { seed: options.seed, max_delay: options.max_delay })
+  conditions = Conditions {
+    seed: options.seed,
+    max_delay: options.max_delay,
+    restarts: options.restarts,
+  }
+
+  outcome = simulation.run(community, conditions)
   io.with_stdout(write => write(report.outcome_text(community, outcome))) catch e {
     fail Failure { exit: :lost_output, message: "the output is incomplete: {e}" }
   }

@@ -22,7 +22,7 @@ const trio_report = """
     found a, b
     chose x at 8 ms, as told by b
 
-  Messages: 29 sent
+  Messages: 29 sent, 0 lost to a server that was down
   Core: a, b
   Proposals in the core: x (1), y (1)
   Choice: x
@@ -31,10 +31,18 @@ const trio_report = """
 
 test "reports everyone's discoveries and the choice" with scenarios {
   with_tool(() => {
-    expect run_command("--max-delay 1", input: trio) == CommandResult { stdout: trio_report }
+    expect run_command("--max-delay 1 --restarts 0", input: trio)
+      == CommandResult { stdout: trio_report }
     expect run_command("", input: "a proposes x").stdout.starts_with(
       "a is in the core\n  found no other server\n  chose x at 0 ms, on 1 of 1 votes in the first round\n"
     )
+  })
+}
+
+test "a server's restarts are reported, and its decision dates from before them" with scenarios {
+  with_tool(() => {
+    expect run_command("--restarts 5", input: "a proposes x").stdout
+      .contains("  chose x at 0 ms, on 1 of 1 votes in the first round\n  restarted 5 times\n")
   })
 }
 
@@ -85,6 +93,7 @@ test "an option that's out of range exits with 2" with scenarios {
   with_tool(() => {
     expect run_command("pair --max-delay 0")
       == bad_input("--max-delay must be 1 to 86400000 (see --help)")
+    expect run_command("pair --restarts -1").exit_code == 2
   })
 }
 

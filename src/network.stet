@@ -2,12 +2,12 @@
 // delay, so a run can be repeated exactly.
 import random
 import ./message { Envelope, are_true, is_true }
-import ./roster { Roster }
+import ./roster { Id, Roster }
 
 // In milliseconds. The limit of a day keeps the clock far from overflowing.
 pub type Delay = Int where 1 <= it <= 86_400_000
 
-pub type Event = arrival(Envelope) | tick
+pub type Event = arrival(Envelope) | tick | crash | recovery(Id)
 
 // `order` breaks ties, which the heap would otherwise break in a way of its own.
 data Scheduled { time: Int, order: Size, event: Event }
@@ -19,7 +19,7 @@ fn is_earlier(one: Scheduled, other: Scheduled) -> Bool {
 pub spec fn is_possible(roster: Roster, event: Event) -> Bool {
   match event {
     :arrival(envelope) => is_true(roster, envelope)
-    :tick => true
+    :tick | :crash | :recovery(_) => true
   }
 }
 

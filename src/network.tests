@@ -1,5 +1,3 @@
-import ./roster { Id }
-
 const pair = "a proposes x knows b\nb proposes x knows a"
 
 fn network_with(max_delay: Delay, seed: u64) -> Network {

@@ -13,8 +13,10 @@ pub type Server {
   // The truth, which only the claims can read.
   pub readonly roster: ProofOnly<Roster>,
   pub readonly id: Id,
+  // These are on its disk, and so survive a restart.
   listing: Listing,
   pub readonly decision: Decision? = none,
+  // These are only in its memory.
   pub readonly discovery: Discovery,
   pub readonly standing: Standing? = none,
   election: Election? = none,
@@ -34,13 +36,19 @@ pub type Server {
   claim every method { @roster == old @roster and @id == old @id }
 
 // It does nothing until its first `tick`.
-pub fn Server.new(roster: ProofOnly<Roster>, id: Id, listing: Listing) -> Server {
+pub fn Server.new(roster: ProofOnly<Roster>, id: Id, take listing: Listing) -> Server {
   proved require has_one_core(roster)
     and id < roster.listings.size
     and listing == roster.listings[id]
   claim result.roster == roster and result.id == id
 
-  Server { roster, id, listing, discovery: Discovery.new(roster, id, listing.contacts) }
+  discovery = Discovery.new(roster, id, listing.contacts)
+  Server { roster, id, listing, discovery }
+}
+
+// Loses all that was in memory.
+pub fn Server.restart(edit self) {
+  self = Server { ..Server.new(@roster, @id, @listing), decision: @decision }
 }
 
 // It has nothing left to ask, though it still answers others.

@@ -55,6 +55,31 @@ test "servers outside the core have no say, and hear the choice from their conta
   expect bench.servers[2].decision == Decision { baseline: "z", basis: :told_by(1) }
 }
 
+test "a restart erases a server's discoveries, but not its decision" {
+  var bench = Bench.new(Roster.parse(triangle))
+  for _ in 0..2 { bench.exchange(_ => false) }
+  decision = bench.servers[0].decision
+  bench.servers[0].restart()
+  expect bench.servers[0].standing is none and bench.servers[0].discovery.found() == [0]
+  expect decision is not none and bench.servers[0].decision == decision
+  bench.exchange(_ => false)
+  expect bench.servers[0].standing == :core and bench.servers[0].decision == decision
+}
+
+test "a member isn't left in the runoff when its only peer decides, restarts and forgets it" {
+  var bench = Bench.new(Roster.parse("a proposes y knows b\nb proposes x knows a"))
+  for _ in 0..3 {
+    bench.exchange(
+      envelope => envelope.receiver == 1 and envelope.message is :vote(Vote { round: :runoff, .. })
+    )
+  }
+
+  expect bench.choices() == ["x", "-"]
+  bench.servers[0].restart()
+  bench.exchange(_ => false)
+  expect bench.servers[1].decision == Decision { baseline: "x", basis: :told_by(0) }
+}
+
 type Move = deliver | duplicate | lose | tick
 
 // Mostly deliveries, so that the servers get far enough for the other moves to matter.
@@ -72,6 +97,7 @@ const moves: List<Move> = [
 
 fn Bench.make_a_move(edit self) {
   id = Sim.below(@servers.size)
+  if Sim.below(40) == 0 { return @servers[id].restart() }
   if @mail.is_empty() { return @tick(id) }
   at = Sim.below(@mail.size)
   match sim.one_of(moves) {
@@ -82,7 +108,7 @@ fn Bench.make_a_move(edit self) {
   }
 }
 
-test "whatever the network does, nobody is ever wrong, and all settle once it behaves" (
+test "through faults and restarts nobody is ever wrong, and all settle once those stop" (
   sketches: model.Sketches,
   ring: model.Pick,
 ) {
@@ -90,8 +116,10 @@ test "whatever the network does, nobody is ever wrong, and all settle once it be
   (core, winner) = (model.cores(roster)[0], model.winner(roster))
   var bench = Bench.new(roster)
   for _ in 0..Sim.below(600) {
+    decisions = bench.servers.map(server => server.decision)
     bench.make_a_move()
     for server in bench.servers {
+      expect decisions[server.id] is none or server.decision == decisions[server.id]
       if server.standing is some(standing) { expect (standing == :core) == core.has(server.id) }
       if server.decision is some(decision) { expect decision.baseline == winner }
     }

@@ -10,7 +10,9 @@ import ./simulation { Finding, Outcome }
 pub fn outcome_text(community: Community, outcome: Outcome) -> Text {
   var text = ""
   for id, finding in outcome.findings { text.add(finding_text(community.roster, id, finding)) }
-  text.add("Messages: {outcome.messages_sent} sent\n")
+  text.add(
+    "Messages: {outcome.messages_sent} sent, {outcome.messages_lost} lost to a server that was down\n"
+  )
   text.add("Core: {community.roster.names(community.core)}\n")
   text.add("Proposals in the core: {proposals_text(community)}\n")
   text.add("Choice: {outcome.findings[0].decision.baseline}\n")
@@ -24,6 +26,10 @@ fn finding_text(roster: Roster, id: Id, finding: Finding) -> Text {
   var text = "{roster.name(id)} {standing_text(roster, finding.standing)}\n"
   text.add("  found {found}\n")
   text.add("  chose {finding.decision.baseline} at {finding.decided_at} ms, {basis}\n")
+  if finding.restarts > 0 {
+    text.add("  restarted {finding.restarts.with_noun("time")}\n")
+  }
+
   text + "\n"
 }
 

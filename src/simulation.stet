@@ -1,4 +1,5 @@
-// Runs a community's servers on the simulated network, until they've all settled.
+// Runs a community's servers on the simulated network, and restarts them at random, until the
+// restarts are over and they've all settled.
 import random
 import ./community { Community }
 import ./discovery { Standing, is_right }
@@ -9,12 +10,18 @@ import ./node { Decision, Server }
 import ./reach { is_in_core, reachable }
 import ./roster { Id, Roster }
 
-pub data Conditions { seed: u64, max_delay: Delay }
+pub data Conditions { seed: u64, max_delay: Delay, restarts: u32 }
 
 // Where one server ended up.
-pub data Finding { found: List<Id>, standing: Standing, decision: Decision, decided_at: Int }
+pub data Finding {
+  found: List<Id>,
+  standing: Standing,
+  decision: Decision,
+  decided_at: Int,
+  restarts: Size,
+}
 
-pub data Outcome { findings: List<Finding>, messages_sent: Size }
+pub data Outcome { findings: List<Finding>, messages_sent: Size, messages_lost: Size }
 
 pub fn run(community: Community, conditions: Conditions) -> Outcome {
   spec roster = community.roster
@@ -54,9 +61,15 @@ pub fn run(community: Community, conditions: Conditions) -> Outcome {
 }
 
 // A server, and what the simulator notes about it.
-data Host { server: Server, decided_at: Int? = none }
+data Host { server: Server, is_up: Bool = true, restarts: Size = 0, decided_at: Int? = none }
 
-type Simulation { network: Network, hosts: List<Host> }
+type Simulation {
+  network: Network,
+  hosts: List<Host>,
+  crash_rng: random.Rng,
+  crashes_left: u32,
+  messages_lost: Size = 0,
+}
   claim @hosts.size == @network.roster.listings.size
   claim every id, host in @hosts {
     host.server.id == id and host.server.roster == @network.roster
@@ -72,29 +85,65 @@ fn Simulation.new(community: Community, conditions: Conditions) -> Simulation {
     hosts.push(Host { server: Server.new(roster, id, listing) })
   }
 
-  var network = Network.new(roster, conditions.max_delay, random.new(conditions.seed))
+  var network = Network.new(roster, conditions.max_delay, random.stream(conditions.seed, 0))
   network.schedule(0, :tick)
-  Simulation { network, hosts }
+  crash_rng = random.stream(conditions.seed, 1)
+  var simulation = Simulation { network, hosts, crash_rng, crashes_left: conditions.restarts }
+  simulation.plan_crash()
+  simulation
 }
 
-fn Simulation.is_over(self) -> Bool { @hosts.all(host => host.server.is_settled()) }
+fn Simulation.is_over(self) -> Bool {
+  @crashes_left == 0 and @hosts.all(host => host.is_up and host.server.is_settled())
+}
 
 fn Simulation.handle(edit self, event: Event) {
   proved require is_possible(@network.roster, event)
 
   match event {
+    :arrival(envelope) if not @hosts[envelope.receiver].is_up => @messages_lost += 1
     :arrival(envelope) => {
       replies = @hosts[envelope.receiver].server.receive(envelope)
       @finish_turn(envelope.receiver, replies)
     }
     :tick => {
-      for id in 0..@hosts.size { @tick(id) }
+      for id in 0..@hosts.size {
+        if @hosts[id].is_up { @tick(id) }
+      }
 
       // That's time enough for every question that was just asked to be answered.
       @network.schedule(2 * @network.max_delay + 1, :tick)
     }
+    :crash => {
+      // A server that's already down can't crash, so then this crash is put off.
+      id = @crash_rng.below(@hosts.size)
+      if @hosts[id].is_up { @crash(id) }
+      @plan_crash()
+    }
+    :recovery(id) => {
+      @hosts[id].is_up = true
+      @tick(id)
+    }
   }
 }
+
+fn Simulation.crash(edit self, id: Id) {
+  edit host = @hosts[id]
+  host.server.restart()
+  host.is_up = false
+  host.restarts += 1
+  @crashes_left -= 1
+  @network.schedule(@draw_pause(), :recovery(id))
+}
+
+fn Simulation.plan_crash(edit self) {
+  if @crashes_left > 0 { @network.schedule(@draw_pause(), :crash) }
+}
+
+// The time until the next crash, or that a server stays down. Some are short enough for a server to
+// get answers to what it asked before it crashed, and some long enough for it to miss a whole
+// round.
+fn Simulation.draw_pause(edit self) -> Int { @crash_rng.between(1, 4 * @network.max_delay) }
 
 fn Simulation.tick(edit self, id: Id) {
   questions = @hosts[id].server.tick()
@@ -110,7 +159,11 @@ fn Simulation.finish_turn(edit self, id: Id, take envelopes: List<Envelope>) {
 }
 
 fn Simulation.outcome(self) -> Outcome {
-  Outcome { findings: @hosts.map(host => host.finding()), messages_sent: @network.messages_sent }
+  Outcome {
+    findings: @hosts.map(host => host.finding()),
+    messages_sent: @network.messages_sent,
+    messages_lost: @messages_lost,
+  }
 }
 
 fn Host.finding(self) -> Finding {
@@ -120,5 +173,5 @@ fn Host.finding(self) -> Finding {
 
   (some(standing), some(decision), some(decided_at)) =
     (@server.standing, @server.decision, @decided_at) else panic("the server has settled")
-  Finding { found: @server.discovery.found(), standing, decision, decided_at }
+  Finding { found: @server.discovery.found(), standing, decision, decided_at, restarts: @restarts }
 }
