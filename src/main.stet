@@ -18,6 +18,7 @@ data Options {
   seed: u64 = 1,           // the same seed repeats a run exactly
   max_delay: Delay = 100,  // the longest that a message takes, in milliseconds
   restarts: u32 = 3,       // how many times a random server goes down and comes back
+  trace: Bool,             // print each message and restart as it happens
 }
 
 Options is cli.Cli { file as "FILE", max_delay as "--max-delay MS" }
@@ -57,7 +58,13 @@ fn run(options: Options) {
     restarts: options.restarts,
   }
 
-  outcome = simulation.run(community, conditions)
+  outcome = simulation.run(community, conditions, (time, happening) => {
+    if options.trace {
+      Console.print(report.trace_line(community.roster, time, happening))
+    }
+  })
+
+  if options.trace { Console.print("") }
   io.with_stdout(write => write(report.outcome_text(community, outcome))) catch e {
     fail Failure { exit: :lost_output, message: "the output is incomplete: {e}" }
   }

@@ -46,6 +46,25 @@ test "a server's restarts are reported, and its decision dates from before them"
   })
 }
 
+test "a trace comes before the report, and doesn't change the run" with scenarios {
+  with_tool(() => {
+    traced = run_command("--max-delay 1 --restarts 0 --trace", input: trio).stdout
+    expect traced.starts_with("     1 ms  a -> b: who do you know?\n")
+    expect traced.contains("     2 ms  b -> a: I know a\n")
+    expect traced.contains("     3 ms  a -> b: what's your vote in the first round?\n")
+    expect traced.contains("     6 ms  b -> a: I vote for x in the runoff\n")
+    expect traced.contains("     7 ms  c -> b: what was chosen?\n")
+    expect traced.contains("     8 ms  b -> c: x was chosen\n")
+    expect traced.ends_with("\n\n{trio_report}")
+
+    restarted =
+      run_command("--restarts 20 --trace", input: "a proposes x\nb proposes x knows a").stdout
+    for words in ["a goes down\n", "a comes back\n", "I know nobody\n", " (lost)\n"] {
+      expect restarted.contains(words)
+    }
+  })
+}
+
 const modders: [u8] = embed "../examples/modders.txt"
 
 test "the core's majority wins, though most servers want something else" with scenarios {

@@ -2,9 +2,10 @@
 import ./community { Community }
 import ./discovery { Standing }
 import ./election { Round }
+import ./message { Envelope, Message }
 import ./node { Basis }
 import ./roster { Id, Roster }
-import ./simulation { Finding, Outcome }
+import ./simulation { Finding, Happening, Outcome }
 
 // A paragraph for each server, and then the result.
 pub fn outcome_text(community: Community, outcome: Outcome) -> Text {
@@ -59,4 +60,32 @@ fn proposals_text(community: Community) -> Text {
   for id in community.core { counts.increment(community.roster.listings[id].proposal) }
   ranked = counts.entry_list().sorted_by(entry => (-entry.value, entry.key[..]))
   ranked.map(entry => "{entry.key} ({entry.value})").join(", ")
+}
+
+pub fn trace_line(roster: Roster, time: Int, happening: Happening) -> Text {
+  what = match happening {
+    :delivered(envelope) => envelope_text(roster, envelope)
+    :lost(envelope) => "{envelope_text(roster, envelope)} (lost)"
+    :went_down(id) => "{roster.name(id)} goes down"
+    :came_back(id) => "{roster.name(id)} comes back"
+  }
+
+  "{time} ms".pad_start(9) + "  " + what
+}
+
+fn envelope_text(roster: Roster, envelope: Envelope) -> Text {
+  said = message_text(roster, envelope.message)
+  "{roster.name(envelope.sender)} -> {roster.name(envelope.receiver)}: {said}"
+}
+
+fn message_text(roster: Roster, message: Message) -> Text {
+  match message {
+    :ask_contacts => "who do you know?"
+    :contacts([]) => "I know nobody"
+    :contacts(contacts) => "I know {roster.names(contacts)}"
+    :ask_vote(round) => "what's your vote in {round_text(round)}?"
+    :vote(vote) => "I vote for {vote.baseline} in {round_text(vote.round)}"
+    :ask_choice => "what was chosen?"
+    :choice(baseline) => "{baseline} was chosen"
+  }
 }

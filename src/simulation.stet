@@ -23,7 +23,10 @@ pub data Finding {
 
 pub data Outcome { findings: List<Finding>, messages_sent: Size, messages_lost: Size }
 
-pub fn run(community: Community, conditions: Conditions) -> Outcome {
+pub type Happening = delivered(Envelope) | lost(Envelope) | went_down(Id) | came_back(Id)
+
+// It passes each thing that happens to `observe`, with the time.
+pub fn run(community: Community, conditions: Conditions, observe: fn(Int, Happening)) -> Outcome {
   spec roster = community.roster
   claim result.findings.size == roster.listings.size
 
@@ -56,7 +59,7 @@ pub fn run(community: Community, conditions: Conditions) -> Outcome {
 
     event = simulation.network.next() else panic("there's always another tick")
     if event is :tick and simulation.is_over() { return simulation.outcome() }
-    simulation.handle(event)
+    if simulation.handle(event) is some(happening) { observe(simulation.network.now, happening) }
   }
 }
 
@@ -97,14 +100,18 @@ fn Simulation.is_over(self) -> Bool {
   @crashes_left == 0 and @hosts.all(host => host.is_up and host.server.is_settled())
 }
 
-fn Simulation.handle(edit self, event: Event) {
+fn Simulation.handle(edit self, take event: Event) -> Happening? {
   proved require is_possible(@network.roster, event)
 
-  match event {
-    :arrival(envelope) if not @hosts[envelope.receiver].is_up => @messages_lost += 1
+  match take event {
+    :arrival(envelope) if not @hosts[envelope.receiver].is_up => {
+      @messages_lost += 1
+      :lost(envelope)
+    }
     :arrival(envelope) => {
       replies = @hosts[envelope.receiver].server.receive(envelope)
       @finish_turn(envelope.receiver, replies)
+      :delivered(envelope)
     }
     :tick => {
       for id in 0..@hosts.size {
@@ -113,16 +120,20 @@ fn Simulation.handle(edit self, event: Event) {
 
       // That's time enough for every question that was just asked to be answered.
       @network.schedule(2 * @network.max_delay + 1, :tick)
+      none
     }
     :crash => {
       // A server that's already down can't crash, so then this crash is put off.
       id = @crash_rng.below(@hosts.size)
-      if @hosts[id].is_up { @crash(id) }
+      was_up = @hosts[id].is_up
+      if was_up { @crash(id) }
       @plan_crash()
+      if was_up { :went_down(id) } else { none }
     }
     :recovery(id) => {
       @hosts[id].is_up = true
       @tick(id)
+      :came_back(id)
     }
   }
 }

@@ -1,5 +1,9 @@
 import ./model
 
+fn outcome_of(community: Community, conditions: Conditions) -> Outcome {
+  run(community, conditions, (_, _) => {})
+}
+
 test "every server ends as the model says" (
   sketches: model.Sketches,
   ring: model.Pick,
@@ -8,7 +12,7 @@ test "every server ends as the model says" (
   restarts: u8,
 ) {
   roster = model.roster_with_one_core(sketches, ring)
-  findings = run(Community.of(roster), Conditions { seed, max_delay, restarts }).findings
+  findings = outcome_of(Community.of(roster), Conditions { seed, max_delay, restarts }).findings
   expect findings.size == sketches.size
   expect findings.sum(finding => finding.restarts) == restarts
   for id, finding in findings {
@@ -22,13 +26,35 @@ const triangle = "a proposes x knows b\nb proposes y knows c\nc proposes z knows
 
 test "a seed repeats a run, and another seed changes it" {
   community = Community.of(Roster.parse(triangle))
-  outcome = run(community, Conditions { seed: 1, max_delay: 100, restarts: 9 })
-  expect run(community, Conditions { seed: 1, max_delay: 100, restarts: 9 }) == outcome
-  expect run(community, Conditions { seed: 2, max_delay: 100, restarts: 9 }) != outcome
+  outcome = outcome_of(community, Conditions { seed: 1, max_delay: 100, restarts: 9 })
+  expect outcome_of(community, Conditions { seed: 1, max_delay: 100, restarts: 9 }) == outcome
+  expect outcome_of(community, Conditions { seed: 2, max_delay: 100, restarts: 9 }) != outcome
 }
 
 test "a server that's down loses the messages that reach it" {
   community = Community.of(Roster.parse(triangle))
-  expect run(community, Conditions { seed: 1, max_delay: 100, restarts: 0 }).messages_lost == 0
-  expect run(community, Conditions { seed: 1, max_delay: 100, restarts: 20 }).messages_lost > 0
+  expect outcome_of(community, Conditions { seed: 1, max_delay: 100, restarts: 0 }).messages_lost
+    == 0
+  expect outcome_of(community, Conditions { seed: 1, max_delay: 100, restarts: 20 }).messages_lost
+    > 0
+}
+
+test "a server hears nothing from when it goes down until it comes back" (seed: u64) {
+  var down = Set<Id>(), lost = 0, latest = 0
+  conditions = Conditions { seed, max_delay: 20, restarts: 12 }
+  outcome = run(Community.of(Roster.parse(triangle)), conditions, (time, happening) => {
+    expect time >= latest
+    latest = time
+    match happening {
+      :delivered(envelope) => expect not down.has(envelope.receiver)
+      :lost(envelope) => {
+        expect down.has(envelope.receiver)
+        lost += 1
+      }
+      :went_down(id) => expect down.add(id)
+      :came_back(id) => expect down.swap_remove(id)
+    }
+  })
+
+  expect down.is_empty() and outcome.messages_lost == lost
 }
