@@ -1,0 +1,32 @@
+#!/bin/sh
+# Runs the built program, $PROGRAM, on large rosters and with the options at their limits.
+set -eu
+
+expect_count() {
+  count=$(grep -c -- "$2" out || true)
+  [ "$count" = "$1" ] || { echo "expected $1 lines with '$2', but got $count"; exit 1; }
+}
+
+# The core is a ring of 300, split three ways, and a chain of 300 more hangs from it.
+awk 'BEGIN {
+  for (i = 0; i < 300; i++) print "core" i, "proposes mod" i % 3, "knows core" (i + 1) % 300
+  print "tail0 proposes other knows core0"
+  for (i = 1; i < 300; i++) print "tail" i, "proposes other knows tail" (i - 1)
+}' > ring
+"$PROGRAM" ring --restarts 300 > out
+expect_count 300 '^core.* is in the core$'
+expect_count 300 '^tail.* is outside the core'
+expect_count 600 '^  chose mod0 '
+
+# 50,000 servers know only the hub, which is a core by itself.
+awk 'BEGIN {
+  print "hub proposes own"
+  for (i = 0; i < 50000; i++) print "s" i, "proposes other knows hub"
+}' > star
+"$PROGRAM" star > out
+expect_count 1 ' is in the core$'
+expect_count 50001 '^  chose own '
+
+printf 'a proposes y knows b\nb proposes x knows a\n' > pair
+"$PROGRAM" pair --max-delay 86400000 --seed 18446744073709551615 --restarts 100000 > out
+expect_count 2 '^  chose x '
