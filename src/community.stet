@@ -36,7 +36,6 @@ pub fn Community.of(roster: Roster) -> Community {
     if is_in_core(roster, id) { core == reachable(roster, id) and core.has(id) }
   } by {
     reach.reaches_itself(roster, id)
-    reach.reachable_has(roster, id)
   }
 
   Community { roster, core }
@@ -47,11 +46,6 @@ fn find_cores(roster: Roster) -> List<List<Id>> {
 
   var cores = List<List<Id>>(), members = Set<Id>()
   for id in 0..roster.listings.size {
-    invariant every core in cores { is_a_core(roster, core) }
-    invariant every j in 0..cores.size {
-      every i in 0..j { cores[i] != cores[j] }
-    }
-
     invariant every core in cores {
       every member in core { members.has(member) }
     }
@@ -85,14 +79,11 @@ fn core_around(roster: Roster, server: Id) -> List<Id>? {
 
   var discovery = Discovery.new(proof_only(roster), server, roster.listings[server].contacts)
   while not discovery.is_complete() {
-    invariant discovery.roster == roster and discovery.me == server
-
     next = discovery.unanswered.key_at(0)
     _ = discovery.learn(next, roster.listings[next].contacts)
   }
 
   if discovery.standing() != :core { return none }
-  proof reach.reaches_itself(roster, server)
   proof reach.reachable_has(roster, server)
   prove every member in reachable(roster, server) {
     reachable(roster, member) == reachable(roster, server)

@@ -30,7 +30,6 @@ pub fn Discovery.new(roster: ProofOnly<Roster>, me: Id, contacts: [Id]) -> Disco
   proved require me < roster.listings.size and contacts == roster.listings[me].contacts
   claim result.roster == roster and result.me == me
 
-  proof reach.reaches_itself(roster, me)
   prove every contact in contacts { reaches(roster, me, contact) } by {
     reach.reaches_contact(roster, me, me, contact)
   }
@@ -125,7 +124,6 @@ fn Discovery.servers_that_reach_me(self) -> Set<Id> {
 
   known_by = @known_by()
   var reached = Set.of([@me]), searched: Size = 0
-  proof reach.reaches_itself(@roster, @me)
   while searched < reached.size {
     invariant reached.has(@me) and searched <= reached.size
     invariant every id in reached { reaches(@roster, id, @me) }

@@ -111,6 +111,7 @@ pub proof fn one_winner(roster: Roster, one: Baseline, other: Baseline) {
   require is_winner(roster, one), is_winner(roster, other)
   claim one == other
 
+  // Both lead among the same proposals, where byte order breaks every tie.
   poll.only_one_leads(proposals(roster), one, other)
 }
 

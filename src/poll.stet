@@ -101,5 +101,6 @@ pub proof fn majority_is_final(poll: Poll, intended: [Baseline], baseline: Basel
 
   prove poll.votes.count(vote => vote == baseline) <= intended.count_of(baseline)
 
+  // So it has more than half of all the votes, which leaves fewer for any rival.
   majority_leads(intended, baseline)
 }

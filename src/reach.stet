@@ -56,11 +56,7 @@ proof fn reaches_by(roster: Roster, start: Id, goal: Id, hops: Hops) {
   claim reaches(roster, start, goal)
 }
 
-pub proof fn reaches_itself(roster: Roster, server: Id) {
-  claim reaches(roster, server, server)
-
-  reaches_by(roster, server, server, Hops { count: 0 })
-}
+pub proof fn reaches_itself(roster: Roster, server: Id) { claim reaches(roster, server, server) }
 
 pub proof fn reaches_contact(roster: Roster, start: Id, via: Id, goal: Id) {
   require reaches(roster, start, via), knows(roster, via, goal)
@@ -129,8 +125,6 @@ pub proof fn reachable_has(roster: Roster, start: Id) {
 
   claim every id in 0..roster.listings.size {
     if reaches(roster, start, id) { reachable(roster, start).has(id) }
-  } by {
-    prove range_list(0, roster.listings.size)[id] == id
   }
 }
 
@@ -166,6 +160,5 @@ pub proof fn member_finds_the_core(roster: Roster, member: Id) {
     shares_core(roster, member, id)
   }
 
-  reaches_itself(roster, member)
   reachable_has(roster, member)
 }

@@ -55,8 +55,6 @@ pub fn run(community: Community, conditions: Conditions, observe: fn(Int, Happen
 
   var simulation = Simulation.new(community, conditions)
   loop {
-    invariant simulation.network.roster == roster
-
     event = simulation.network.next() else panic("there's always another tick")
     if event is :tick and simulation.is_over() { return simulation.outcome() }
     if simulation.handle(event) is some(happening) { observe(simulation.network.now, happening) }
