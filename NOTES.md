@@ -20,3 +20,14 @@
 4. A baseline that more than half of the core proposed wins. Servers outside the core have no say.
 5. A server never takes back or changes its decision, even across a restart.
 6. Once the restarts stop, every server finds out where it stands, and decides.
+
+## Other rules
+- A server that knows nobody is a core by itself.
+- A server may list itself as a contact, or list a contact twice, and neither changes the choice.
+- A roster is rejected if it's empty, isn't UTF-8, lists a server twice, or has a control character in
+  a word.
+- The time to the next crash, and the time that a server stays down, are each from 1 ms to four times
+  `--max-delay`. So restarts come early in a long run, and it takes more of them to disturb its vote.
+- A run goes on until every restart has happened, even if everyone has already decided.
+- The report gives the time when a server decided, and the discoveries that it made after its last
+  restart.

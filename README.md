@@ -1,4 +1,87 @@
 # Consensus Among Strangers
 
-Servers that each know only a few others find a core group from their contact lists, and the core
-chooses one compatibility baseline for everyone. SPEC.md has the brief, and NOTES.md the rules.
+A simulator of servers that have no membership list, yet have to choose one compatibility baseline.
+Each starts with a few contacts, asks them for theirs, and works out whether it's in the *core*: the
+group whose members all reach each other, and whose contacts never lead outside it. The core votes,
+and the rest hear the result. Meanwhile the simulator delays messages and restarts servers.
+
+## Running it
+`stet build` writes the program to tmp/main.
+
+    tmp/main examples/modders.txt
+    tmp/main examples/split-vote.txt --seed 7 --restarts 10 --trace
+    tmp/main examples/two-cores.txt
+
+The first prints a paragraph for each server, and then the result:
+
+    alder is in the core
+      found birch, cedar, dogwood, elm
+      chose forge-47 at 1330 ms, on 3 of 5 votes in the first round
+      restarted 1 time
+
+    ...
+
+    heather is outside the core: it reaches alder, which can't reach it
+      found alder, birch, cedar, dogwood, elm, fern, gorse
+      chose forge-47 at 1767 ms, as told by fern
+
+    Messages: 219 sent, 20 lost to a server that was down
+    Core: alder, birch, cedar, dogwood, elm
+    Proposals in the core: forge-47 (3), fabric-15 (1), quilt-23 (1)
+    Choice: forge-47
+
+The last is rejected:
+
+    strangers: the contact lists produce 2 separate cores: {alder, birch} and {cedar, dogwood}
+
+The roster comes from the file, or else from standard input. It has a line for each server, and every
+contact needs a line of its own. Names and baselines are single words, whose case matters. A word
+that starts with `#` begins a comment.
+
+    alder proposes forge-47 knows birch cedar
+    birch proposes fabric-15 knows alder
+    cedar proposes forge-47   # knows nobody, so it's the whole core
+
+| Option | Meaning | Default |
+|-|-|-|
+| `--seed N` | Decides every delay and restart, so the same seed repeats a run | 1 |
+| `--max-delay MS` | Each message takes from 1 ms to this long, which can be up to a day | 100 |
+| `--restarts N` | How many times a random server goes down and comes back | 3 |
+| `--trace` | Also prints each message as it arrives, and each restart | off |
+
+It exits with 0 after a choice, 1 for separate cores, 2 for a wrong option or roster, and 3 if the
+output couldn't be written.
+
+Every server asks everyone that it can reach, so the work grows with the square of the core's size. A
+core of 1,000 takes about 20 seconds and 350 MB, and one of 2,000 about two minutes and 1.2 GB.
+
+## What each server does
+1. **Discover** (src/discovery.stet). It asks everyone it hears of for their contacts. When all have
+   answered, it's in the core if they can all reach it.
+2. **Vote** (src/election.stet). A member votes for its own proposal, collects the others' votes, and
+   decides once more than half of the core backs one baseline. If all have voted and none has a
+   majority, they all back the front-runner in a runoff.
+3. **Hear the choice** (src/node.stet). A server outside the core asks its contacts what was chosen.
+
+It repeats each question until it's answered. While it's down, messages to it are lost, and it comes
+back with only its own line of the roster and its decision.
+
+## What's proved
+These hold for every roster, and for any delays and restarts:
+- A server says that it's in the core only if everyone it can reach can also reach it. If it says
+  that it's outside, it does reach the server that it names, and that one can't reach it.
+- At the end, each server has found exactly the servers that it can reach.
+- A roster is accepted only if it has exactly one core. It's rejected for separate cores only if it
+  has several, and the rejection then holds each of them once.
+- Every server that decides chooses the same baseline, which a member of the core proposed. It's the
+  one that the most members proposed, so a majority of the core always gets its way.
+- None of a server's rules changes a decision that it has made, and nor does its restart.
+
+That a vote is only won by more than half of the core is checked each time that one is won.
+
+## What's only tested
+- That a run ends, with every server decided. The proofs only say that no answer is wrong. The tests
+  compare generated rosters with a slow model, while messages are reordered, lost and duplicated and
+  servers restart.
+- Reading the roster, and the wording of the report, the trace and the rejection.
+- The simulator's own timing: that delays stay in range, and that restarts happen as asked.
