@@ -18,6 +18,11 @@ pub type Roster { pub readonly listings: List<Listing> }
     every contact in listing.contacts { contact < @listings.size }
   }
 
+  // A name stands for one server.
+  claim every j in 0..@listings.size {
+    every i in 0..j { @listings[i].name != @listings[j].name }
+  }
+
 pub type Mistake =
   | no_servers
   | unprintable(line: Int)
@@ -38,10 +43,55 @@ pub fn Mistake.message(self) -> Text {
 // A line whose contacts are still names, since they may be listed further down.
 data Entry { line: Int, name: Text, proposal: Baseline, contacts: List<Text> }
 
+// The words of a line, as far as its comment.
+spec fn words_of(line: Str) -> [List<u8>] {
+  words = line.word_list()
+  words[..(words.find_where(word => word.starts_with("#")) else words.size)]
+}
+
+// The lines that aren't blank or only a comment.
+spec fn server_lines(lines: [Str]) -> [Str] { lines.filter(line => words_of(line).size > 0) }
+
+// The line reads NAME proposes BASELINE [knows NAME...], with just these words.
+spec fn says(line: Str, name: Text, proposal: Baseline, contacts: [Text]) -> Bool {
+  words = words_of(line)
+  words.size >= 3
+    and words[0] == name.bytes
+    and words[1] == "proposes".bytes
+    and words[2] == proposal.bytes
+    and if words.size == 3 {
+      contacts.size == 0
+    } else {
+      words[3] == "knows".bytes
+        and words.size == 4 + contacts.size
+        and every at, contact in contacts { words[4 + at] == contact.bytes }
+    }
+}
+
 pub fn Roster.parse(text: Str) -> Roster {
+  spec written = server_lines(text.trim_prefix("\u{feff}").lines())
+
+  // Each line gives one server, with the name, the proposal and all the contacts written there.
+  claim if succeeds {
+    result.listings.size == written.size and every id, listing in result.listings {
+      says(
+        written[id],
+        listing.name,
+        listing.proposal,
+        listing.contacts.map(contact => result.listings[contact].name),
+      )
+    }
+  }
+
   var entries = List<Entry>(), ids = Map<Text, Id>()
-  for index, line in text.trim_prefix("\u{feff}").lines() {
-    invariant every _, id in ids { id < entries.size }
+  lines = text.trim_prefix("\u{feff}").lines()
+  for index, line in lines {
+    invariant every name, id in ids { id < entries.size and entries[id].name == name }
+    invariant every id, entry in entries { ids.get(entry.name) == id }
+    invariant entries.size == server_lines(lines[..index]).size
+    invariant every id, entry in entries {
+      says(server_lines(lines[..index])[id], entry.name, entry.proposal, entry.contacts)
+    }
 
     entry = parse_line(line, index + 1) else continue
     if ids.has(entry.name) { fail Mistake.listed_twice(entry.line, entry.name) }
@@ -55,13 +105,12 @@ pub fn Roster.parse(text: Str) -> Roster {
 
 // Returns none if the line is blank, or only a comment.
 fn parse_line(text: Str, line: Int) -> Entry? {
-  var words = List<Text>()
-  for word in text.words() {
-    if word.starts_with("#") { break }
-    if word.chars.any(char => char.is_unsafe_to_print()) { fail Mistake.unprintable(line) }
-    words.push(word)
+  claim if succeeds { (result is none) == (words_of(text).size == 0) }
+  claim if succeeds and result is some(entry) {
+    says(text, entry.name, entry.proposal, entry.contacts)
   }
 
+  words = read_words(text, line)
   match words {
     [] => none
     [name, "proposes", proposal] => Entry { line, name, proposal, contacts: [] }
@@ -75,11 +124,28 @@ fn parse_line(text: Str, line: Int) -> Entry? {
   }
 }
 
+fn read_words(text: Str, line: Int) -> List<Text> {
+  claim if succeeds {
+    result.size == words_of(text).size
+      and every at, word in result { word.bytes == words_of(text)[at] }
+  }
+
+  var words = List<Text>()
+  for word in text.words() {
+    if word.starts_with("#") { break }
+    if word.chars.any(char => char.is_unsafe_to_print()) { fail Mistake.unprintable(line) }
+    words.push(word)
+  }
+
+  words
+}
+
 fn Entry.resolve(self, ids: Map<Text, Id>) -> Listing {
   claim if succeeds {
-    every contact in result.contacts {
-      any _, id in ids { id == contact }
-    }
+    result.name == @name
+      and result.proposal == @proposal
+      and result.contacts.size == @contacts.size
+      and every at, contact in result.contacts { ids.get(@contacts[at]) == contact }
   }
 
   contacts = @contacts.map(name => ids.get(name) else fail Mistake.unknown_contact(@line, name))

@@ -7,6 +7,14 @@ test "a contact may be listed before or after the server that knows it" {
   ]
 }
 
+test "every contact is kept, in order, however many there are" {
+  ids = List.filled_by(300, id => Id(id))
+  contacts = ids.reversed().map(id => "s{id}").join(" ")
+  others = ids[1..].map(id => "s{id} proposes x\n").join("")
+  roster = Roster.parse("s0 proposes x knows {contacts}\n{others}")
+  expect roster.listings[0].contacts == ids.reversed()
+}
+
 test "comments, blank lines, tabs, CR LF and a byte-order mark are skipped" {
   roster = Roster.parse("\u{feff}# servers\r\n\r\n\té  proposes\tc#-9 knows # nobody yet\r\n")
   expect roster.listings == [Listing { name: "é", proposal: "c#-9", contacts: [] }]
