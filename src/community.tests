@@ -17,8 +17,9 @@ test "a third core is named too" {
 }
 
 test "matches the model" (sketches: model.Sketches) {
-  roster = model.roster_of(sketches)
-  expect cores_named(roster) == model.cores(roster)
+  listings = model.listings_of(sketches)
+  roster = model.roster_of(listings)
+  expect cores_named(roster) == model.cores(listings)
 }
 
 test "matches the model for every way that four servers can know each other" {
@@ -28,7 +29,8 @@ test "matches the model for every way that four servers can know each other" {
       model.Sketch { proposal: :forge, contacts: others.map(step => model.Pick(server + step)) }
     })
 
-    roster = model.roster_of(sketches)
-    expect cores_named(roster) == model.cores(roster)
+    listings = model.listings_of(sketches)
+    roster = model.roster_of(listings)
+    expect cores_named(roster) == model.cores(listings)
   }
 }

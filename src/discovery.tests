@@ -29,7 +29,8 @@ test "a server on a loop of contacts is outside if the loop leads on to another"
 }
 
 test "matches the model, in whatever order the lists come" (sketches: model.Sketches) {
-  roster = model.roster_of(sketches)
+  listings = model.listings_of(sketches)
+  roster = model.roster_of(listings)
   for me in 0..sketches.size {
     var discovery = start(roster, me)
     while not discovery.is_complete() {
@@ -37,7 +38,7 @@ test "matches the model, in whatever order the lists come" (sketches: model.Sket
       _ = discovery.learn(server, roster.listings[server].contacts)
     }
 
-    expect discovery.found() == model.reachable(roster, me)
-    expect (discovery.standing() == :core) == model.is_in_core(roster, me)
+    expect discovery.found() == model.reachable(listings, me)
+    expect (discovery.standing() == :core) == model.is_in_core(listings, me)
   }
 }

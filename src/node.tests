@@ -112,8 +112,9 @@ test "through faults and restarts nobody is ever wrong, and all settle once thos
   sketches: model.Sketches,
   ring: model.Pick,
 ) {
-  roster = model.roster_with_one_core(sketches, ring)
-  (core, winner) = (model.cores(roster)[0], model.winner(roster))
+  listings = model.listings_with_one_core(sketches, ring)
+  roster = model.roster_of(listings)
+  (core, winner) = (model.cores(listings)[0], model.winner(listings))
   var bench = Bench.new(roster)
   for _ in 0..Sim.below(600) {
     decisions = bench.servers.map(server => server.decision)

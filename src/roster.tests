@@ -1,3 +1,10 @@
+import ./model
+
+test "a roster reads back as it was written" (sketches: model.Sketches) {
+  listings = model.listings_of(sketches)
+  expect Roster.parse(model.text_of(listings)).listings == listings
+}
+
 test "a contact may be listed before or after the server that knows it" {
   roster = Roster.parse("a proposes x knows c b\nb proposes y knows a\nc proposes x")
   expect roster.listings == [

@@ -11,14 +11,15 @@ test "every server ends as the model says" (
   max_delay: Delay,
   restarts: u8,
 ) {
-  roster = model.roster_with_one_core(sketches, ring)
+  listings = model.listings_with_one_core(sketches, ring)
+  roster = model.roster_of(listings)
   findings = outcome_of(Community.of(roster), Conditions { seed, max_delay, restarts }).findings
   expect findings.size == sketches.size
   expect findings.sum(finding => finding.restarts) == restarts
   for id, finding in findings {
-    expect finding.found == model.reachable(roster, id)
-    expect (finding.standing == :core) == model.is_in_core(roster, id)
-    expect finding.decision.baseline == model.winner(roster)
+    expect finding.found == model.reachable(listings, id)
+    expect (finding.standing == :core) == model.is_in_core(listings, id)
+    expect finding.decision.baseline == model.winner(listings)
   }
 }
 
