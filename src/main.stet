@@ -5,7 +5,7 @@
 import cli
 import io
 import system
-import ./community { Community }
+import ./community { Community, SeparateCores }
 import ./network { Delay }
 import ./report
 import ./roster { Roster }
@@ -43,10 +43,14 @@ fn read_roster(file: cli.File?) -> Roster {
 }
 
 fn admit(roster: Roster) -> Community {
+  claim if succeeds { result.roster == roster }
+  claim if Community.of(roster) fails SeparateCores { cores } {
+    fails Failure { exit: :separate_cores, message }
+      and report.names_each_core(message, roster, cores)
+  }
+
   Community.of(roster) catch separate {
-    named = separate.cores.map(core => "\{{roster.names(core)}}").join(" and ")
-    message = "the contact lists produce {separate.cores.size} separate cores: {named}"
-    fail Failure { exit: :separate_cores, message }
+    fail Failure { exit: :separate_cores, message: report.rejection_text(roster, separate.cores) }
   }
 }
 

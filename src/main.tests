@@ -1,5 +1,6 @@
 // These tests run the real main on a simulated machine.
 import server/scenarios { CommandResult, run_command, start_command, write_file }
+import ./model
 
 const pair = "a proposes x knows b\nb proposes x knows a\n"
 
@@ -90,6 +91,33 @@ test "separate cores exit with 1, and each is named" with scenarios {
     expect run_command("", input: bridged) == CommandResult {
       exit_code: 1,
       stderr: "strangers: the contact lists produce 2 separate cores: \{a, b} and \{c, d}\n",
+    }
+  })
+}
+
+test "a third core and a fourth are named too" with scenarios {
+  with_tool(() => {
+    expect run_command("", input: pair + "c proposes x\nd proposes x\ne proposes x").stderr
+      == "strangers: the contact lists produce 4 separate cores: \{a, b} and \{c} and \{d} and \{e}\n"
+  })
+}
+
+test "it rejects just what the model does, and names the same cores" (sketches: model.Sketches)
+    with scenarios {
+  listings = model.listings_of(sketches)
+  cores = model.cores(listings).map(core => model.names(listings, core, ", "))
+  with_tool(() => {
+    ran = run_command("", input: model.text_of(listings))
+    if cores is [core] {
+      expect ran.exit_code == 0 and ran.stderr == ""
+      expect ran.stdout.contains("\nCore: {core}\n")
+      expect ran.stdout.ends_with("\nChoice: {model.winner(listings)}\n")
+    } else {
+      named = cores.join("} and \{")
+      expect ran == CommandResult {
+        exit_code: 1,
+        stderr: "strangers: the contact lists produce {cores.size} separate cores: \{{named}}\n",
+      }
     }
   })
 }

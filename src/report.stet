@@ -7,6 +7,30 @@ import ./node { Basis }
 import ./roster { Id, Roster }
 import ./simulation { Finding, Happening, Outcome }
 
+// The text has each core's names, in a pair of braces of their own.
+pub spec fn names_each_core(text: Text, roster: Roster, cores: [List<Id>]) -> Bool {
+  every core in cores {
+    text.bytes.contains("\{".bytes + roster.name_list(core) + "}".bytes)
+  }
+}
+
+pub fn rejection_text(roster: Roster, cores: [List<Id>]) -> Text {
+  claim names_each_core(result, roster, cores)
+
+  named = cores.map(core => "\{{roster.names(core)}}")
+  heading = "the contact lists produce {cores.size} separate cores: "
+  prove every part in named { (heading.bytes + named.join(" and ")).contains(part) } by {
+    join_keeps(heading, named, " and ", part)
+  }
+
+  heading + named.join(" and ")
+}
+
+proof fn join_keeps(start: [u8], parts: [Text], separator: [u8], part: Text) {
+  require parts.has(part)
+  claim (start + parts.join(separator)).contains(part)
+}
+
 // A paragraph for each server, and then the result.
 pub fn outcome_text(community: Community, outcome: Outcome) -> Text {
   var text = ""

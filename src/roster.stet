@@ -154,4 +154,13 @@ fn Entry.resolve(self, ids: Map<Text, Id>) -> Listing {
 
 pub fn Roster.name(self, id: Id) -> Str { @listings[id].name }
 
-pub fn Roster.names(self, ids: [Id]) -> Text { ids.map(id => @name(id)).join(", ") }
+// The name of each of these servers, with commas between them.
+pub spec fn Roster.name_list(self, ids: [Id]) -> [u8] {
+  ids.map(id => if id < @listings.size { @listings[id].name } else { "" }).join(", ")
+}
+
+pub fn Roster.names(self, ids: [Id]) -> Text {
+  claim result.bytes == @name_list(ids)
+
+  ids.map(id => @name(id)).join(", ")
+}

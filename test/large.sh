@@ -27,6 +27,14 @@ awk 'BEGIN {
 expect_count 1 ' is in the core$'
 expect_count 50001 '^  chose own '
 
+# 20,000 servers know nobody, and the rejection names every one.
+awk 'BEGIN { for (i = 0; i < 20000; i++) print "s" i, "proposes own" }' > loners
+code=0
+"$PROGRAM" loners 2> rejection || code=$?
+[ "$code" = 1 ] || { echo "expected exit code 1, but got $code"; exit 1; }
+tr ' ' '\n' < rejection | sort -u > out
+expect_count 20000 '^{s[0-9]*}$'
+
 printf 'a proposes y knows b\nb proposes x knows a\n' > pair
 "$PROGRAM" pair --max-delay 86400000 --seed 18446744073709551615 --restarts 100000 > out
 expect_count 2 '^  chose x '
