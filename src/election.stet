@@ -34,6 +34,19 @@ pub spec fn is_honest(roster: Roster, voter: Id, round: Round, baseline: Baselin
   }
 }
 
+// It's a count for the winner, out of the whole core. In the first round, it has no more votes than
+// members proposed that baseline, and there's only a runoff if those weren't a majority.
+pub spec fn is_true_count(roster: Roster, majority: Majority) -> Bool {
+  proposers = proposals(roster).count_of(majority.vote.baseline)
+  is_winner(roster, majority.vote.baseline)
+    and majority.core_size == core_members(roster).size
+    and 2 * majority.count > majority.core_size
+    and match majority.vote.round {
+      :first => majority.count <= proposers
+      :runoff => majority.count <= majority.core_size and 2 * proposers <= majority.core_size
+    }
+}
+
 pub type Election {
   pub readonly roster: ProofOnly<Roster>,
   pub readonly me: Id,
@@ -44,7 +57,9 @@ pub type Election {
 }
   claim @poll.members == core_members(@roster)
   claim is_honest(@roster, @me, :first, @proposal)
-  claim if @runoff_vote is some(baseline) { is_winner(@roster, baseline) }
+  claim if @runoff_vote is some(baseline) {
+    is_winner(@roster, baseline) and 2 * proposals(@roster).count_of(baseline) <= @poll.members.size
+  }
   claim every seat, vote in @poll.votes {
     if vote is some(baseline) {
       is_honest(
@@ -84,13 +99,14 @@ pub fn Election.own_vote(self, round: Round) -> Vote? {
 pub fn Election.count(edit self, voter: Id, vote: Vote) -> Majority? {
   proved require is_honest(@roster, voter, vote.round, vote.baseline)
   claim @roster == old @roster and @me == old @me
-  claim if result is some(majority) { is_winner(@roster, majority.vote.baseline) }
+  claim if result is some(majority) { is_true_count(@roster, majority) }
 
   if vote.round != @round() { return none }
   @poll.record(voter, vote.baseline)
   prove if vote.round == :first { @poll.is_part_of(proposals(@roster)) }
   if @poll.has_majority(vote.baseline) {
     proof if vote.round == :first {
+      poll.support_is_bounded(@poll, proposals(@roster), vote.baseline)
       poll.majority_is_final(@poll, proposals(@roster), vote.baseline)
     }
 
@@ -99,6 +115,8 @@ pub fn Election.count(edit self, voter: Id, vote: Vote) -> Majority? {
 
   if vote.round == :first and @poll.is_complete() {
     front_runner = @poll.front_runner()
+    if @poll.has_majority(front_runner) { return none }  // It won before this last vote came.
+    proof poll.support_is_bounded(@poll, proposals(@roster), front_runner)
     @poll = Poll.new(@poll.members)
     @runoff_vote = front_runner
   }

@@ -24,6 +24,13 @@ test "a majority decides without waiting for the rest" {
   expect election.own_vote(:runoff) is none
 }
 
+test "a last vote for the loser doesn't start a runoff" {
+  var election = election_of("x y y")
+  for voter in [1, 2] { _ = election.count(voter, first("y")) }
+  expect election.count(0, first("x")) is none
+  expect election.round() == :first and election.own_vote(:runoff) is none
+}
+
 test "a tie goes to a runoff, which needs a majority too" {
   var election = election_of("y y x x")
   for voter, baseline in ["y", "y", "x", "x"] {

@@ -1,13 +1,23 @@
 // The rules that each server follows. It starts with its own listing, and learns the rest from
 // messages. Each method returns the messages to send, so there's no clock or network here.
 import ./discovery { Discovery, Standing, is_right }
-import ./election { Election, Majority, Round, Vote, is_honest, is_winner }
+import ./election { Election, Majority, Round, Vote, is_honest, is_true_count, is_winner }
 import ./message { Envelope, Message, are_true, is_true }
-import ./reach { has_one_core }
+import ./reach { has_one_core, is_in_core }
 import ./roster { Baseline, Id, Listing, Roster }
 
 pub type Basis = counted(Majority) | told_by(Id)
 pub data Decision { baseline: Baseline, basis: Basis }
+
+// It chose the winner, and if it cites votes, it's a member of the core that counted them truly.
+pub spec fn is_sound(roster: Roster, server: Id, decision: Decision) -> Bool {
+  is_winner(roster, decision.baseline)
+    and if decision.basis is :counted(majority) {
+      is_in_core(roster, server)
+        and majority.vote.baseline == decision.baseline
+        and is_true_count(roster, majority)
+    }
+}
 
 pub type Server {
   // The truth, which only the claims can read.
@@ -25,13 +35,14 @@ pub type Server {
   claim if @standing is some(standing) { is_right(@roster, @id, standing) }
 
   // A server that decides chooses the winner, and keeps to it.
-  claim if @decision is some(decision) { is_winner(@roster, decision.baseline) }
+  claim if @decision is some(decision) { is_sound(@roster, @id, decision) }
   claim every method { old @decision is none or @decision == old @decision }
 
   claim has_one_core(@roster)
   claim @id < @roster.listings.size and @listing == @roster.listings[@id]
   claim @discovery.roster == @roster and @discovery.me == @id
   claim @standing is none or @discovery.is_complete()
+  claim (@election is not none) == (@standing == :core)
   claim if @election is some(election) { election.roster == @roster and election.me == @id }
   claim every method { @roster == old @roster and @id == old @id }
 
@@ -140,7 +151,7 @@ fn Server.count(edit self, voter: Id, vote: Vote) {
 }
 
 fn Server.decide(edit self, decision: Decision) {
-  proved require is_winner(@roster, decision.baseline)
+  proved require is_sound(@roster, @id, decision)
 
   if @decision is none { @decision = decision }
 }

@@ -9,6 +9,7 @@ pub type Poll {
   cast: Size,
 }
   claim @members.size > 0 and @votes.size == @members.size
+  claim @members.is_sorted()
   claim @cast == @votes.count(vote => vote is not none)
   claim every baseline: Baseline {
     (@tally.get(baseline) else 0) == @votes.count(vote => vote == baseline)
@@ -27,6 +28,11 @@ pub fn Poll.record(edit self, voter: Id, baseline: Str) {
   claim every seat, vote in @votes {
     vote == (old @votes)[seat]
       or ((old @votes)[seat] is none and @members[seat] == voter and vote == baseline)
+  }
+
+  // A member's vote is never turned away.
+  claim if @members.has(voter) {
+    any seat, vote in @votes { @members[seat] == voter and vote is not none }
   }
 
   seat = @members.partition_point(member => member < voter)
@@ -92,6 +98,13 @@ pub proof fn only_one_leads(votes: [Baseline], one: Baseline, other: Baseline) {
 pub proof fn majority_leads(votes: [Baseline], baseline: Baseline) {
   require 2 * votes.count_of(baseline) > votes.size
   claim leads(votes, baseline)
+}
+
+// A poll never has more votes for a baseline than were intended, and in the end it has them all.
+pub proof fn support_is_bounded(poll: Poll, intended: [Baseline], baseline: Baseline) {
+  require poll.is_part_of(intended)
+  claim poll.support(baseline) <= intended.count_of(baseline)
+  claim if poll.is_complete() { poll.support(baseline) == intended.count_of(baseline) }
 }
 
 // The votes that are still to come can't overturn a majority.

@@ -3,10 +3,10 @@
 import random
 import ./community { Community }
 import ./discovery { Standing, is_right }
-import ./election { is_winner }
+import ./election
 import ./message { Envelope, are_true }
 import ./network { Delay, Event, Network, is_possible }
-import ./node { Decision, Server }
+import ./node { Decision, Server, is_sound }
 import ./reach { is_in_core, reachable }
 import ./roster { Id, Roster }
 
@@ -35,8 +35,8 @@ pub fn run(community: Community, conditions: Conditions, observe: fn(Int, Happen
     finding.found == reachable(roster, id) and is_right(roster, id, finding.standing)
   }
 
-  // Each chose the baseline that the most members of the core proposed.
-  claim every finding in result.findings { is_winner(roster, finding.decision.baseline) }
+  // Each chose the baseline that the most members of the core proposed, and cites only real votes.
+  claim every id, finding in result.findings { is_sound(roster, id, finding.decision) }
 
   // However a winner is defined, no two servers disagree, and a member of the core proposed it.
   claim every one in result.findings {
@@ -178,7 +178,7 @@ fn Simulation.outcome(self) -> Outcome {
 fn Host.finding(self) -> Finding {
   claim result.found == reachable(@server.roster, @server.id)
   claim is_right(@server.roster, @server.id, result.standing)
-  claim is_winner(@server.roster, result.decision.baseline)
+  claim is_sound(@server.roster, @server.id, result.decision)
 
   (some(standing), some(decision), some(decided_at)) =
     (@server.standing, @server.decision, @decided_at) else panic("the server has settled")
