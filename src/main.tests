@@ -77,6 +77,28 @@ test "the core's majority wins, though most servers want something else" with sc
   })
 }
 
+test "the README's example gives a majority's size and the core's" with scenarios {
+  with_tool(() => {
+    write_file("modders", modders)
+    expect run_command("modders").stdout.lines()[..4] == [
+      "alder is in the core",
+      "  found birch, cedar, dogwood, elm",
+      "  chose forge-47 at 1330 ms, on 3 of 5 votes in the first round",
+      "  restarted 1 time",
+    ]
+  })
+}
+
+test "it reports the run that its options ask for" (seed: u64, max_delay: Delay, restarts: u8)
+    with scenarios {
+  community = Community.of(Roster.parse(trio))
+  outcome = simulation.run(community, Conditions { seed, max_delay, restarts }, (_, _) => {})
+  with_tool(() => {
+    expect run_command("--seed {seed} --max-delay {max_delay} --restarts {restarts}", input: trio)
+      == CommandResult { stdout: report.outcome_text(community, outcome) }
+  })
+}
+
 test "a file and standard input give the same run, and another seed gives another" with scenarios {
   with_tool(() => {
     expect run_command("pair").exit_code == 0
