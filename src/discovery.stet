@@ -26,9 +26,14 @@ pub type Discovery {
     every contact in contacts { @lists.has(contact) or @unanswered.has(contact) }
   }
 
+// It holds no list but its own, and has heard of nobody but its own contacts.
+pub spec fn Discovery.is_at_start(self) -> Bool {
+  (every id, _ in @lists { id == @me }) and every id in @unanswered { knows(@roster, @me, id) }
+}
+
 pub fn Discovery.new(roster: ProofOnly<Roster>, me: Id, contacts: [Id]) -> Discovery {
   proved require me < roster.listings.size and contacts == roster.listings[me].contacts
-  claim result.roster == roster and result.me == me
+  claim result.roster == roster and result.me == me and result.is_at_start()
 
   prove every contact in contacts { reaches(roster, me, contact) } by {
     reach.reaches_contact(roster, me, me, contact)

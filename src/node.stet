@@ -46,12 +46,18 @@ pub type Server {
   claim if @election is some(election) { election.roster == @roster and election.me == @id }
   claim every method { @roster == old @roster and @id == old @id }
 
+// Its memory has no discoveries, no standing and no votes.
+pub spec fn Server.is_blank(self) -> Bool {
+  @discovery.is_at_start() and @standing is none and @election is none
+}
+
 // It does nothing until its first `tick`.
 pub fn Server.new(roster: ProofOnly<Roster>, id: Id, take listing: Listing) -> Server {
   proved require has_one_core(roster)
     and id < roster.listings.size
     and listing == roster.listings[id]
   claim result.roster == roster and result.id == id
+  claim result.is_blank() and result.decision is none
 
   discovery = Discovery.new(roster, id, listing.contacts)
   Server { roster, id, listing, discovery }
@@ -59,6 +65,8 @@ pub fn Server.new(roster: ProofOnly<Roster>, id: Id, take listing: Listing) -> S
 
 // Loses all that was in memory.
 pub fn Server.restart(edit self) {
+  claim @is_blank() and @decision == old @decision
+
   self = Server { ..Server.new(@roster, @id, @listing), decision: @decision }
 }
 

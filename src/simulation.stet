@@ -64,6 +64,13 @@ pub fn run(community: Community, conditions: Conditions, observe: fn(Int, Happen
 // A server, and what the simulator notes about it.
 data Host { server: Server, is_up: Bool = true, restarts: Size = 0, decided_at: Int? = none }
 
+spec fn keeps_decisions(before: [Host], after: [Host]) -> Bool {
+  after.size == before.size and every id, was in before {
+    (was.server.decision is none or after[id].server.decision == was.server.decision)
+      and (was.decided_at is none or after[id].decided_at == was.decided_at)
+  }
+}
+
 type Simulation {
   network: Network,
   hosts: List<Host>,
@@ -71,6 +78,12 @@ type Simulation {
   crashes_left: u32,
   messages_lost: Size = 0,
 }
+  // A server that's down has forgotten all that was in its memory, and learns nothing.
+  claim every host in @hosts { host.is_up or host.server.is_blank() }
+
+  // No step takes back or changes a decision or its time, not even a crash.
+  claim every method { keeps_decisions(old @hosts, @hosts) }
+
   claim @hosts.size == @network.roster.listings.size
   claim every id, host in @hosts {
     host.server.id == id and host.server.roster == @network.roster
@@ -155,6 +168,8 @@ fn Simulation.plan_crash(edit self) {
 fn Simulation.draw_pause(edit self) -> Int { @crash_rng.between(1, 4 * @network.max_delay) }
 
 fn Simulation.tick(edit self, id: Id) {
+  proved require id < @hosts.size and @hosts[id].is_up
+
   questions = @hosts[id].server.tick()
   @finish_turn(id, questions)
 }

@@ -59,3 +59,30 @@ test "a server hears nothing from when it goes down until it comes back" (seed: 
 
   expect down.is_empty() and outcome.messages_lost == lost
 }
+
+test "a crash erases discoveries, and each first decision is the one reported" (
+  sketches: model.Sketches,
+  ring: model.Pick,
+  seed: u64,
+) {
+  community = Community.of(model.roster_of(model.listings_with_one_core(sketches, ring)))
+  conditions = Conditions { seed, max_delay: 20, restarts: 30 }
+  var simulation = Simulation.new(community, conditions), firsts = Map<Id, (Decision, Int)>()
+  while not simulation.is_over() {
+    event = simulation.network.next() else panic("the run stalled")
+    if simulation.handle(event) is some(:went_down(id)) {
+      server = simulation.hosts[id].server
+      expect server.standing is none and server.discovery.found() == [id]
+    }
+
+    for id, host in simulation.hosts {
+      if host.server.decision is some(decision) and not firsts.has(id) {
+        firsts[id] = (decision, simulation.network.now)
+      }
+    }
+  }
+
+  for id, finding in outcome_of(community, conditions).findings {
+    expect firsts.get(id) == (finding.decision, finding.decided_at)
+  }
+}
