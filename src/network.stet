@@ -48,10 +48,17 @@ pub fn Network.send(edit self, take envelopes: List<Envelope>) {
   proved require are_true(@roster, envelopes)
 
   @messages_sent += envelopes.size
-  for envelope in take envelopes { @schedule(@rng.between(1, @max_delay), :arrival(envelope)) }
+  for envelope in take envelopes { @enqueue(@rng.between(1, @max_delay), :arrival(envelope)) }
 }
 
+// Sets a timer. A message can only get in by `send`.
 pub fn Network.schedule(edit self, delay: Int, take event: Event) {
+  proved require event is not :arrival(_)
+
+  @enqueue(delay, event)
+}
+
+fn Network.enqueue(edit self, delay: Int, take event: Event) {
   require delay >= 0
   proved require is_possible(@roster, event)
 

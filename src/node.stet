@@ -51,6 +51,11 @@ pub spec fn Server.is_blank(self) -> Bool {
   @discovery.is_at_start() and @standing is none and @election is none
 }
 
+// A server only tells the truth, and only in its own name.
+pub spec fn Server.may_send(self, envelopes: [Envelope]) -> Bool {
+  are_true(@roster, envelopes) and every envelope in envelopes { envelope.sender == @id }
+}
+
 // It does nothing until its first `tick`.
 pub fn Server.new(roster: ProofOnly<Roster>, id: Id, take listing: Listing) -> Server {
   proved require has_one_core(roster)
@@ -75,7 +80,7 @@ pub fn Server.is_settled(self) -> Bool { @standing is not none and @decision is 
 
 // Asks every question that's still unanswered. Call this at the start, and then at intervals.
 pub fn Server.tick(edit self) -> List<Envelope> {
-  claim are_true(@roster, result)
+  claim @may_send(result)
 
   if @standing is none and @discovery.is_complete() { @take_stand() }
   @open_questions()
@@ -83,7 +88,7 @@ pub fn Server.tick(edit self) -> List<Envelope> {
 
 pub fn Server.receive(edit self, envelope: Envelope) -> List<Envelope> {
   proved require is_true(@roster, envelope)
-  claim are_true(@roster, result)
+  claim @may_send(result)
 
   sender = envelope.sender
   match envelope.message {
@@ -100,7 +105,7 @@ pub fn Server.receive(edit self, envelope: Envelope) -> List<Envelope> {
 }
 
 fn Server.open_questions(self) -> List<Envelope> {
-  claim are_true(@roster, result)
+  claim @may_send(result)
 
   if @standing is none { return @address(@discovery.unanswered.keys(), :ask_contacts) }
   if @decision is not none { return [] }
@@ -114,7 +119,7 @@ fn Server.open_questions(self) -> List<Envelope> {
 
 fn Server.receive_contacts(edit self, sender: Id, contacts: [Id]) -> List<Envelope> {
   proved require sender < @roster.listings.size and contacts == @roster.listings[sender].contacts
-  claim are_true(@roster, result)
+  claim @may_send(result)
 
   if @standing is not none { return [] }
   strangers = @discovery.learn(sender, contacts)
@@ -135,7 +140,7 @@ fn Server.take_stand(edit self) {
 
 fn Server.receive_vote(edit self, voter: Id, vote: Vote) -> List<Envelope> {
   proved require is_honest(@roster, voter, vote.round, vote.baseline)
-  claim are_true(@roster, result)
+  claim @may_send(result)
 
   round = @election?.round()
   @count(voter, vote)
@@ -168,7 +173,7 @@ fn Server.decide(edit self, decision: Decision) {
 // choice instead, or the asker could wait for ever.
 fn Server.answer_with_vote(self, asker: Id, round: Round) -> List<Envelope> {
   proved require asker < @roster.listings.size
-  claim are_true(@roster, result)
+  claim @may_send(result)
 
   if @election is some(election) and election.own_vote(round) is some(vote) {
     return @address([asker], :vote(vote))
@@ -179,7 +184,7 @@ fn Server.answer_with_vote(self, asker: Id, round: Round) -> List<Envelope> {
 
 fn Server.answer_with_choice(self, asker: Id) -> List<Envelope> {
   proved require asker < @roster.listings.size
-  claim are_true(@roster, result)
+  claim @may_send(result)
 
   decision = @decision else return []
   @address([asker], :choice(decision.baseline))

@@ -4,7 +4,7 @@ import random
 import ./community { Community }
 import ./discovery { Standing, is_right }
 import ./election
-import ./message { Envelope, are_true }
+import ./message { Envelope }
 import ./network { Delay, Event, Network, is_possible }
 import ./node { Decision, Server, is_sound }
 import ./reach { is_in_core, reachable }
@@ -52,6 +52,9 @@ pub fn run(community: Community, conditions: Conditions, observe: fn(Int, Happen
   } by {
     election.winner_was_proposed(roster, finding.decision.baseline)
   }
+
+  // A server that's down sends nothing, since only one that's up can finish a turn.
+  claim never uses Network.send except [Simulation.finish_turn]
 
   var simulation = Simulation.new(community, conditions)
   loop {
@@ -175,7 +178,7 @@ fn Simulation.tick(edit self, id: Id) {
 }
 
 fn Simulation.finish_turn(edit self, id: Id, take envelopes: List<Envelope>) {
-  proved require are_true(@network.roster, envelopes)
+  proved require id < @hosts.size and @hosts[id].is_up and @hosts[id].server.may_send(envelopes)
 
   edit host = @hosts[id]
   if host.decided_at is none and host.server.decision is not none { host.decided_at = @network.now }

@@ -86,3 +86,22 @@ test "a crash erases discoveries, and each first decision is the one reported" (
     expect firsts.get(id) == (finding.decision, finding.decided_at)
   }
 }
+
+// Every message takes 1 ms, so one that arrives later than that after a crash was sent after it.
+test "a server sends nothing while it's down" (
+  sketches: model.Sketches,
+  ring: model.Pick,
+  seed: u64,
+) {
+  community = Community.of(model.roster_of(model.listings_with_one_core(sketches, ring)))
+  var down_since = Map<Id, Int>()
+  _ = run(community, Conditions { seed, max_delay: 1, restarts: 30 }, (time, happening) => {
+    match happening {
+      :delivered(envelope) | :lost(envelope) => {
+        expect down_since.all((id, since) => id != envelope.sender or time - 1 <= since)
+      }
+      :went_down(id) => down_since[id] = time
+      :came_back(id) => _ = down_since.swap_remove(id)
+    }
+  })
+}
