@@ -1,12 +1,12 @@
 // Rejects a roster that has separate cores, each of which would make its own choice. This has to
 // look at the whole roster, because the members of one core never hear of another.
 import ./discovery { Discovery }
-import ./reach { has_one_core, is_a_core, is_in_core, reachable, reaches }
+import ./reach { core_members, has_one_core, is_a_core, is_in_core, reachable, reaches }
 import ./roster { Id, Roster }
 
 pub type Community { pub readonly roster: Roster, pub readonly core: List<Id> }
   claim has_one_core(@roster)
-  claim is_a_core(@roster, @core)
+  claim is_a_core(@roster, @core) and @core == core_members(@roster)
 
 pub data SeparateCores { cores: List<List<Id>> }
 
@@ -24,13 +24,23 @@ pub spec fn are_the_cores(roster: Roster, cores: [List<Id>]) -> Bool {
 }
 
 pub fn Community.of(roster: Roster) -> Community {
+  claim succeeds == has_one_core(roster)
+  claim never panics
+  claim terminates
   claim if succeeds { result.roster == roster }
 
   // A roster is only rejected for having several cores, and then they're all named.
   claim if fails SeparateCores { cores } { cores.size >= 2 and are_the_cores(roster, cores) }
 
   cores = find_cores(roster)
+  prove every core in cores {
+    if has_one_core(roster) { core == core_members(roster) }
+  } by {
+    reach.the_only_core(roster, core)
+  }
+
   if cores.size > 1 { fail SeparateCores { cores } }
+  proof reach.leads_to_a_core(roster, 0)
   core = cores.first() else panic("following contacts always ends in a core")
   prove every id in 0..roster.listings.size {
     if is_in_core(roster, id) { core == reachable(roster, id) and core.has(id) }
@@ -79,6 +89,8 @@ fn core_around(roster: Roster, server: Id) -> List<Id>? {
 
   var discovery = Discovery.new(proof_only(roster), server, roster.listings[server].contacts)
   while not discovery.is_complete() {
+    decreases discovery.lists_missing()
+
     next = discovery.unanswered.key_at(0)
     _ = discovery.learn(next, roster.listings[next].contacts)
   }

@@ -21,6 +21,7 @@ pub type Discovery {
       and contacts == @roster.listings[id].contacts
       and reaches(@roster, @me, id)
   }
+  claim every id in @unanswered { not @lists.has(id) }
   claim every id in @unanswered { id < @roster.listings.size and reaches(@roster, @me, id) }
   claim every _, contacts in @lists {
     every contact in contacts { @lists.has(contact) or @unanswered.has(contact) }
@@ -44,11 +45,17 @@ pub fn Discovery.new(roster: ProofOnly<Roster>, me: Id, contacts: [Id]) -> Disco
   Discovery { roster, me, lists, unanswered: Set.of(contacts.filter(contact => contact != me)) }
 }
 
+// How many of the roster's lists it doesn't hold, which limits how long its search can go on.
+pub spec fn Discovery.lists_missing(self) -> Int {
+  range_list(0, @roster.listings.size).count(id => not @lists.has(id))
+}
+
 // Takes in a server's contact list, and returns those on it who are new, and so have to be asked.
 // It ignores a list that it isn't waiting for.
 pub fn Discovery.learn(edit self, server: Id, contacts: [Id]) -> List<Id> {
   proved require server < @roster.listings.size and contacts == @roster.listings[server].contacts
   claim @roster == old @roster and @me == old @me
+  claim if (old @unanswered).has(server) { @lists_missing() < (old self).lists_missing() }
 
   if not @unanswered.has(server) { return [] }
   prove every contact in contacts { reaches(@roster, @me, contact) } by {
@@ -129,7 +136,10 @@ fn Discovery.servers_that_reach_me(self) -> Set<Id> {
 
   known_by = @known_by()
   var reached = Set.of([@me]), searched: Size = 0
+  spec server_count = @roster.listings.size
   while searched < reached.size {
+    decreases server_count - searched
+    invariant every id in reached { id < server_count }
     invariant reached.has(@me) and searched <= reached.size
     invariant every id in reached { reaches(@roster, id, @me) }
     invariant every at in 0..searched {
@@ -138,6 +148,7 @@ fn Discovery.servers_that_reach_me(self) -> Set<Id> {
       }
     }
 
+    proof pigeonhole_in_range(reached.keys(), id => id, 0, server_count)
     contact = reached.key_at(searched)
     if known_by.get(contact) is some(servers) {
       prove every id in servers { reaches(@roster, id, @me) } by {

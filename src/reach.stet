@@ -162,3 +162,64 @@ pub proof fn member_finds_the_core(roster: Roster, member: Id) {
 
   reachable_has(roster, member)
 }
+
+// Following contacts always ends in a core. A server outside one reaches another that can't reach
+// it, and so reaches fewer servers than it does.
+pub proof fn leads_to_a_core(roster: Roster, server: Id) {
+  require server < roster.listings.size
+  claim any member in 0..roster.listings.size {
+    is_in_core(roster, member) and reaches(roster, server, member)
+  }
+
+  decreases reachable(roster, server).size
+
+  reaches_itself(roster, server)
+  servers = range_list(0, roster.listings.size)
+  further =
+    servers.first_where(id => reaches(roster, server, id) and not reaches(roster, id, server))
+  if further is some(other) {
+    reaches_fewer(roster, server, other)
+    leads_to_a_core(roster, other)
+  }
+}
+
+proof fn reaches_fewer(roster: Roster, server: Id, other: Id) {
+  require server < roster.listings.size
+  require reaches(roster, server, other), not reaches(roster, other, server)
+  claim every id in 0..roster.listings.size {
+    if reaches(roster, other, id) { reaches(roster, server, id) }
+  }
+
+  claim reachable(roster, other).size < reachable(roster, server).size
+
+  prove every id in 0..roster.listings.size {
+    if reaches(roster, other, id) { reaches(roster, server, id) }
+  } by {
+    reaches_through(roster, server, other, id)
+  }
+
+  reaches_itself(roster, server)
+  servers = range_list(0, roster.listings.size)
+  keeps_fewer(servers, id => reaches(roster, other, id), id => reaches(roster, server, id))
+}
+
+proof fn keeps_fewer(ids: [Id], strict: fn(Id) -> Bool, loose: fn(Id) -> Bool) {
+  require every id in ids {
+    if strict(id) { loose(id) }
+  }
+
+  require any id in ids { loose(id) and not strict(id) }
+  claim ids.filter(strict).size < ids.filter(loose).size
+}
+
+// If there's one core, it's made of all the servers that are in a core.
+pub proof fn the_only_core(roster: Roster, core: [Id]) {
+  require has_one_core(roster), is_a_core(roster, core)
+  claim core == core_members(roster)
+
+  prove every member in 0..roster.listings.size {
+    if is_in_core(roster, member) { reachable(roster, member) == core_members(roster) }
+  } by {
+    member_finds_the_core(roster, member)
+  }
+}
