@@ -71,10 +71,15 @@ pub type Election {
     }
   }
 
+// Nothing has won this round yet, and there's a vote still to come.
+pub spec fn Election.is_open(self) -> Bool {
+  not @poll.is_complete() and every baseline: Baseline { not @poll.has_majority(baseline) }
+}
+
 // In each round a member has to collect every vote, including its own.
 pub fn Election.new(roster: ProofOnly<Roster>, me: Id, proposal: Str, core: [Id]) -> Election {
   proved require core == core_members(roster) and is_honest(roster, me, :first, proposal)
-  claim result.roster == roster and result.me == me
+  claim result.roster == roster and result.me == me and result.is_open()
 
   Election { roster, me, proposal, poll: Poll.new(core) }
 }
@@ -83,7 +88,11 @@ pub fn Election.round(self) -> Round {
   if @runoff_vote is none { :first } else { :runoff }
 }
 
-pub fn Election.yet_to_vote(self) -> List<Id> { @poll.yet_to_vote() }
+pub fn Election.yet_to_vote(self) -> List<Id> {
+  claim if @is_open() { result.size > 0 }
+
+  @poll.yet_to_vote()
+}
 
 // This member's own vote, or none if it hasn't reached that round.
 pub fn Election.own_vote(self, round: Round) -> Vote? {
@@ -101,9 +110,18 @@ pub fn Election.count(edit self, voter: Id, vote: Vote) -> Majority? {
   claim @roster == old @roster and @me == old @me
   claim if result is some(majority) { is_true_count(@roster, majority) }
 
+  // The votes can't run out without a winner.
+  claim if (old self).is_open() and result is none { @is_open() }
+
   if vote.round != @round() { return none }
   @poll.record(voter, vote.baseline)
   prove if vote.round == :first { @poll.is_part_of(proposals(@roster)) }
+  prove every baseline: Baseline {
+    if vote.round == :runoff and is_winner(@roster, baseline) { baseline == vote.baseline }
+  } by {
+    one_winner(@roster, baseline, vote.baseline)
+  }
+
   if @poll.has_majority(vote.baseline) {
     proof if vote.round == :first {
       poll.support_is_bounded(@poll, proposals(@roster), vote.baseline)

@@ -28,3 +28,13 @@ pub spec fn is_true(roster: Roster, envelope: Envelope) -> Bool {
 pub spec fn are_true(roster: Roster, envelopes: [Envelope]) -> Bool {
   every envelope in envelopes { is_true(roster, envelope) }
 }
+
+// The choice does in place of a vote, since it ends the asker's election.
+pub spec fn answers(reply: Message, question: Message) -> Bool {
+  match reply {
+    :contacts(_) => question is :ask_contacts
+    :vote(vote) => question == :ask_vote(vote.round)
+    :choice(_) => question is :ask_vote(_) | :ask_choice
+    :ask_contacts | :ask_vote(_) | :ask_choice => false
+  }
+}

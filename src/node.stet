@@ -2,7 +2,7 @@
 // messages. Each method returns the messages to send, so there's no clock or network here.
 import ./discovery { Discovery, Standing, is_right }
 import ./election { Election, Majority, Round, Vote, is_honest, is_true_count, is_winner }
-import ./message { Envelope, Message, are_true, is_true }
+import ./message { Envelope, Message, answers, are_true, is_true }
 import ./reach { has_one_core, is_in_core }
 import ./roster { Baseline, Id, Listing, Roster }
 
@@ -37,6 +37,9 @@ pub type Server {
   // A server that decides chooses the winner, and keeps to it.
   claim if @decision is some(decision) { is_sound(@roster, @id, decision) }
   claim every method { old @decision is none or @decision == old @decision }
+
+  // A member that hasn't decided has a vote left to ask for.
+  claim if @decision is none and @election is some(election) { election.is_open() }
 
   claim has_one_core(@roster)
   claim @id < @roster.listings.size and @listing == @roster.listings[@id]
@@ -82,13 +85,33 @@ pub fn Server.is_settled(self) -> Bool { @standing is not none and @decision is 
 pub fn Server.tick(edit self) -> List<Envelope> {
   claim @may_send(result)
 
+  // It never falls silent before it has settled.
+  claim result.is_empty() == @is_settled()
+
   if @standing is none and @discovery.is_complete() { @take_stand() }
   @open_questions()
+}
+
+pub spec fn Server.can_answer(self, question: Message) -> Bool {
+  match question {
+    :ask_contacts => true
+    :ask_vote(round) => @decision is not none
+      or (@election is some(election) and (round == :first or election.round() == :runoff))
+    :ask_choice => @decision is not none
+    :contacts(_) | :vote(_) | :choice(_) => false
+  }
 }
 
 pub fn Server.receive(edit self, envelope: Envelope) -> List<Envelope> {
   proved require is_true(@roster, envelope)
   claim @may_send(result)
+
+  // It answers every question that it can.
+  claim if @can_answer(envelope.message) {
+    result is [reply]
+      and reply.receiver == envelope.sender
+      and answers(reply.message, envelope.message)
+  }
 
   sender = envelope.sender
   match envelope.message {
@@ -98,7 +121,7 @@ pub fn Server.receive(edit self, envelope: Envelope) -> List<Envelope> {
     :vote(vote) => @receive_vote(sender, vote)
     :ask_choice => @answer_with_choice(sender)
     :choice(baseline) => {
-      @decide(Decision { baseline, basis: :told_by(sender) })
+      decide(edit @decision, Decision { baseline, basis: :told_by(sender) })
       []
     }
   }
@@ -106,6 +129,9 @@ pub fn Server.receive(edit self, envelope: Envelope) -> List<Envelope> {
 
 fn Server.open_questions(self) -> List<Envelope> {
   claim @may_send(result)
+  claim if @standing is not none or not @discovery.is_complete() {
+    result.is_empty() == @is_settled()
+  }
 
   if @standing is none { return @address(@discovery.unanswered.keys(), :ask_contacts) }
   if @decision is not none { return [] }
@@ -114,6 +140,7 @@ fn Server.open_questions(self) -> List<Envelope> {
   }
 
   // One of its contacts is nearer to the core than it is, and so will hear the choice before it.
+  proof if @standing is some(:outside(other)) { reach.has_a_contact(@roster, @id, other) }
   @address(@listing.contacts, :ask_choice)
 }
 
@@ -160,13 +187,11 @@ fn Server.count(edit self, voter: Id, vote: Vote) {
 
   edit election = @election else return
   majority = election.count(voter, vote) else return
-  @decide(Decision { baseline: majority.vote.baseline, basis: :counted(majority) })
+  decide(edit @decision, Decision { baseline: majority.vote.baseline, basis: :counted(majority) })
 }
 
-fn Server.decide(edit self, decision: Decision) {
-  proved require is_sound(@roster, @id, decision)
-
-  if @decision is none { @decision = decision }
+fn decide(edit saved: Decision?, decision: Decision) {
+  if saved is none { saved = decision }
 }
 
 // A member that has decided stops collecting votes, so it may never reach the runoff. It gives the
@@ -191,6 +216,7 @@ fn Server.answer_with_choice(self, asker: Id) -> List<Envelope> {
 }
 
 fn Server.address(self, receivers: [Id], message: Message) -> List<Envelope> {
+  claim result.size == receivers.size
   claim every envelope in result {
     envelope.sender == @id and receivers.has(envelope.receiver) and envelope.message == message
   }

@@ -30,6 +30,10 @@ pub fn Poll.record(edit self, voter: Id, baseline: Str) {
       or ((old @votes)[seat] is none and @members[seat] == voter and vote == baseline)
   }
 
+  claim every rival: Baseline {
+    rival == baseline or @support(rival) == (old self).support(rival)
+  }
+
   // A member's vote is never turned away.
   claim if @members.has(voter) {
     any seat, vote in @votes { @members[seat] == voter and vote is not none }
@@ -58,6 +62,8 @@ pub fn Poll.is_complete(self) -> Bool {
 }
 
 pub fn Poll.yet_to_vote(self) -> List<Id> {
+  claim every seat, vote in @votes { vote is not none or result.has(@members[seat]) }
+
   var members = List<Id>()
   for seat, vote in @votes {
     if vote is none { members.push(@members[seat]) }

@@ -118,6 +118,15 @@ pub proof fn reaches_through(roster: Roster, start: Id, via: Id, goal: Id) {
   stays_inside(roster, id => reaches(roster, start, id), via, goal)
 }
 
+pub proof fn has_a_contact(roster: Roster, server: Id, other: Id) {
+  require server < roster.listings.size, other != server, reaches(roster, server, other)
+  claim roster.listings[server].contacts.size > 0
+
+  if roster.listings[server].contacts.is_empty() {
+    stays_inside(roster, id => id == server, server, other)
+  }
+}
+
 pub proof fn reachable_has(roster: Roster, start: Id) {
   claim every id in reachable(roster, start) {
     id < roster.listings.size and reaches(roster, start, id)
