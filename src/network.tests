@@ -19,6 +19,8 @@ fn arrivals(max_delay: Delay, seed: u64) -> List<Id> {
     numbers.push(number)
   }
 
+  expect network.messages_sent == 100
+  expect network.now > max_delay / 2  // The longer delays are used too.
   numbers
 }
 

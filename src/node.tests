@@ -34,6 +34,24 @@ test "a server that's alone decides at once, without a message" {
   expect bench.mail == [] and bench.choices() == ["x"]
 }
 
+test "a server asks its own contacts, and then each stranger as soon as it hears of one" {
+  others = "c proposes x knows b\nd proposes x knows b\ne proposes x knows b\nf proposes x knows b"
+  var bench =
+    Bench.new(Roster.parse("a proposes x knows b\nb proposes x knows a c d e f\n{others}"))
+  expect bench.servers[0].tick() == [Envelope { sender: 0, receiver: 1, message: :ask_contacts }]
+  bench.deliver(Envelope { sender: 1, receiver: 0, message: :contacts([0, 2, 3, 4, 5]) })
+  expect bench.mail.map(envelope => envelope.receiver) == [2, 3, 4, 5]
+  expect bench.mail.all(envelope => envelope.message is :ask_contacts)
+}
+
+test "a server hears the choice from whichever contact leads to the core" {
+  contacts = each("a c c c c", "c c a c c", "c c c c a")
+  var bench =
+    Bench.new(Roster.parse("a proposes z\nb proposes x knows {contacts}\nc proposes x knows b"))
+  for _ in 0..3 { bench.exchange(_ => false) }
+  expect bench.choices() == ["z", "z", "z"]
+}
+
 test "nobody takes a stand while a contact list is missing" {
   var bench = Bench.new(Roster.parse(triangle))
   for _ in 0..5 { bench.exchange(envelope => envelope.sender == 2) }

@@ -38,12 +38,16 @@ fn complaint(text: Str) -> Text {
 }
 
 test complaint {
-  ""                           => "the roster lists no servers"
-  "# nobody\n"                 => "the roster lists no servers"
-  "\na proposes"               => "line 2: expected NAME proposes BASELINE [knows NAME...]"
-  "a proposes forge 47"        => "line 1: expected NAME proposes BASELINE [knows NAME...]"
-  "a knows b"                  => "line 1: expected NAME proposes BASELINE [knows NAME...]"
-  "a proposes x\na proposes y" => "line 2: a is already listed"
-  "a proposes x knows A"       => "line 1: the contact A has no line of its own"
-  "a proposes \u{1b}[2J"       => "line 1: there's a character that can't be printed"
+  ""                            => "the roster lists no servers"
+  "# nobody\n"                  => "the roster lists no servers"
+  "\na proposes"                => "line 2: expected NAME proposes BASELINE [knows NAME...]"
+  "a proposes forge 47"         => "line 1: expected NAME proposes BASELINE [knows NAME...]"
+  "a knows b"                   => "line 1: expected NAME proposes BASELINE [knows NAME...]"
+  "a proposes x\na proposes y"  => "line 2: a is already listed"
+  "a proposes x knows A"        => "line 1: the contact A has no line of its own"
+  "a proposes \u{1b}[2J"        => "line 1: there's a character that can't be printed"
+  "\u{7}a proposes x"           => "line 1: there's a character that can't be printed"
+  "\na proposes x knows \u{7}"  => "line 2: there's a character that can't be printed"
+  "#\n\na proposes x knows a b" => "line 3: the contact b has no line of its own"
+  "a proposes x likes a"        => "line 1: expected NAME proposes BASELINE [knows NAME...]"
 }

@@ -105,3 +105,56 @@ test "a server sends nothing while it's down" (
     }
   })
 }
+
+// A core of five on a ring, and a chain of twenty that hangs from it.
+fn long_tail() -> Community {
+  sketches =
+    List.filled_by(25, id => model.Sketch { proposal: model.Mod.all[id % 3], contacts: [] })
+  Community.of(model.roster_of(model.listings_with_one_core(sketches, 4)))
+}
+
+test "the outcome agrees with what was seen to happen" (seed: u64, restarts: u8) {
+  var seen = List<(Int, Happening)>()
+  conditions = Conditions { seed, max_delay: 20, restarts }
+  outcome = run(long_tail(), conditions, (time, happening) => seen.push((time, happening)))
+
+  // The rest were still on their way when the run ended.
+  expect seen.count(((_, happening)) => happening is :delivered(_) | :lost(_))
+    <= outcome.messages_sent
+  for id, finding in outcome.findings {
+    expect finding.restarts == seen.count(((_, happening)) => happening == :went_down(id))
+    if finding.decision.basis is :told_by(sender) {
+      news = Envelope { sender, receiver: id, message: :choice(finding.decision.baseline) }
+      expect seen.has((finding.decided_at, :delivered(news)))
+    }
+  }
+}
+
+test "any server may crash, and stays down from 1 ms to four times the longest delay" {
+  var down_since = Map<Id, Int>(), pauses = Set<Int>()
+  _ = run(long_tail(), Conditions { seed: 1, max_delay: 2, restarts: 500 }, (time, happening) => {
+    if happening is :went_down(id) { down_since[id] = time }
+    if happening is :came_back(id) {
+      pauses.add(time - (down_since.get(id) else panic("it was up")))
+    }
+  })
+
+  expect down_since.size == 25
+  expect pauses.keys().sorted() == [1, 2, 3, 4, 5, 6, 7, 8]
+}
+
+test "the first crash comes after 1 ms to four times the longest delay" {
+  community = Community.of(Roster.parse(triangle))
+  var times = Set<Int>()
+  for seed in 0..200 {
+    _ = run(
+      community,
+      Conditions { seed: u64(seed), max_delay: 2, restarts: 1 },
+      (time, happening) => {
+        if happening is :went_down(_) { times.add(time) }
+      },
+    )
+  }
+
+  expect times.keys().sorted() == [1, 2, 3, 4, 5, 6, 7, 8]
+}
