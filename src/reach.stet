@@ -182,7 +182,6 @@ pub proof fn leads_to_a_core(roster: Roster, server: Id) {
 
   decreases reachable(roster, server).size
 
-  reaches_itself(roster, server)
   servers = range_list(0, roster.listings.size)
   further =
     servers.first_where(id => reaches(roster, server, id) and not reaches(roster, id, server))

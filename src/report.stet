@@ -17,18 +17,8 @@ pub spec fn names_each_core(text: Text, roster: Roster, cores: [List<Id>]) -> Bo
 pub fn rejection_text(roster: Roster, cores: [List<Id>]) -> Text {
   claim names_each_core(result, roster, cores)
 
-  named = cores.map(core => "\{{roster.names(core)}}")
-  heading = "the contact lists produce {cores.size} separate cores: "
-  prove every part in named { (heading.bytes + named.join(" and ")).contains(part) } by {
-    join_keeps(heading, named, " and ", part)
-  }
-
-  heading + named.join(" and ")
-}
-
-proof fn join_keeps(start: [u8], parts: [Text], separator: [u8], part: Text) {
-  require parts.has(part)
-  claim (start + parts.join(separator)).contains(part)
+  named = cores.map(core => "\{{roster.names(core)}}").join(" and ")
+  "the contact lists produce {cores.size} separate cores: {named}"
 }
 
 // A paragraph for each server, and then the result.
