@@ -89,6 +89,7 @@ pub fn Election.round(self) -> Round {
 }
 
 pub fn Election.yet_to_vote(self) -> List<Id> {
+  claim every id in result { id < @roster.listings.size and is_in_core(@roster, id) }
   claim if @is_open() { result.size > 0 }
 
   @poll.yet_to_vote()

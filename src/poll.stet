@@ -62,6 +62,7 @@ pub fn Poll.is_complete(self) -> Bool {
 }
 
 pub fn Poll.yet_to_vote(self) -> List<Id> {
+  claim every id in result { @members.has(id) }
   claim every seat, vote in @votes { vote is not none or result.has(@members[seat]) }
 
   var members = List<Id>()
