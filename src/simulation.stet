@@ -117,6 +117,15 @@ fn Simulation.is_over(self) -> Bool {
 fn Simulation.handle(edit self, take event: Event) -> Happening? {
   proved require is_possible(@network.roster, event)
 
+  // A server is down from when it's reported to go down until it's reported to come back.
+  claim every id, host in @hosts {
+    host.is_up == match result {
+      some(:went_down(other)) if other == id => false
+      some(:came_back(other)) if other == id => true
+      else => (old @hosts)[id].is_up
+    }
+  }
+
   match take event {
     :arrival(envelope) if not @hosts[envelope.receiver].is_up => {
       @messages_lost += 1
