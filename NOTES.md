@@ -20,14 +20,21 @@
 4. A baseline that more than half of the core proposed wins. Servers outside the core have no say.
 5. A server never takes back or changes its decision, even across a restart.
 6. Once the restarts stop, every server finds out where it stands, and decides.
+7. The roster is read just as it's written, with every contact of every server.
+8. A server that's down has forgotten its discoveries and votes, and hears and sends nothing.
+9. The votes that a server cites are a true count, out of the whole core. There's a runoff only if no
+   baseline has a majority.
 
 ## Other rules
 - A server that knows nobody is a core by itself.
 - A server may list itself as a contact, or list a contact twice, and neither changes the choice.
 - A roster is rejected if it's empty, isn't UTF-8, lists a server twice, or has a control character in
   a word.
+- A line of the roster ends at LF or CR LF. A CR by itself is a space, and so doesn't end a comment.
+- A member decides on the vote that makes a majority, so a unanimous core of five reports "3 of 5".
 - The time to the next crash, and the time that a server stays down, are each from 1 ms to four times
   `--max-delay`. So restarts come early in a long run, and it takes more of them to disturb its vote.
+  A crash that picks a server that's already down is put off by another such time.
 - A run goes on until every restart has happened, even if everyone has already decided.
 - The report gives the time when a server decided, and the discoveries that it made after its last
   restart.

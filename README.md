@@ -67,21 +67,52 @@ It repeats each question until it's answered. While it's down, messages to it ar
 back with only its own line of the roster and its decision.
 
 ## What's proved
-These hold for every roster, and for any delays and restarts:
+These hold for every roster, and for any delays and restarts.
+
+**Reading the roster.** If it's read without a complaint, there's one server for each line that isn't
+blank or a comment, with just the name, the proposal and the contacts written there. No two servers
+have the same name.
+
+**Separate cores.** A roster that has been read is accepted if it has one core, and rejected if it has
+several. None has no core, and the check always ends. The rejection's text names every member of
+every core. The proof stops at that text, before it's printed.
+
+**Discovery.**
 - A server says that it's in the core only if everyone it can reach can also reach it. If it says
   that it's outside, it does reach the server that it names, and that one can't reach it.
 - At the end, each server has found exactly the servers that it can reach.
-- A roster is accepted only if it has exactly one core. It's rejected for separate cores only if it
-  has several, and the rejection then holds each of them once.
+
+**The choice.**
 - Every server that decides chooses the same baseline, which a member of the core proposed. It's the
   one that the most members proposed, so a majority of the core always gets its way.
-- None of a server's rules changes a decision that it has made, and nor does its restart.
+- There's a runoff only if no baseline has such a majority.
+- A server that decides on a count of votes is in the core, has the core's size right, and has
+  counted more than half of it. In the first round it counts no more votes than members proposed that
+  baseline.
 
-That a vote is only won by more than half of the core is checked each time that one is won.
+**Restarts.**
+- No rule of a server and no step of the simulator, not even a crash, takes back or changes a
+  decision, or the time that was noted for it.
+- From when a server goes down until it comes back, it holds no discoveries and no votes, and it
+  sends nothing.
+
+**Keeping at it.** Until a server knows where it stands and has decided, it asks something whenever
+it's prompted to. It answers any question that it's handed, if it knows the answer. A round of votes
+can't be completed without a winner or a runoff.
+
+The proofs about a run stop at its findings, before they're put into words.
 
 ## What's only tested
-- That a run ends, with every server decided. The proofs only say that no answer is wrong. The tests
-  compare generated rosters with a slow model, while messages are reordered, lost and duplicated and
-  servers restart.
-- Reading the roster, and the wording of the report, the trace and the rejection.
-- The simulator's own timing: that delays stay in range, and that restarts happen as asked.
+- That a run ends, with every server decided. It's proved that servers keep asking, but not that the
+  answers get them there. The tests compare generated rosters with a slow model, which doesn't use
+  the parser, while messages are reordered, lost and duplicated and servers restart.
+- That a well-formed roster is read without a complaint, and that a bad one gets the right complaint.
+- The words and numbers of the report, every line of which is compared with the model, and those of
+  the trace.
+- That the command passes on its input and options, prints the results, and exits with the right code.
+- The simulator's timing and records: that delays stay in range, that restarts happen as asked, the
+  counts of messages and restarts, when a server decided, and who told it the choice.
+
+## What's checked as it runs
+If a bug ended a run before every server had settled, or put an index or a sum out of range, the
+program would stop with an error and print no report.
