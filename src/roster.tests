@@ -51,3 +51,8 @@ test complaint {
   "#\n\na proposes x knows a b" => "line 3: the contact b has no line of its own"
   "a proposes x likes a"        => "line 1: expected NAME proposes BASELINE [knows NAME...]"
 }
+
+test "a comment can't hide a server behind a lone CR" {
+  expect complaint("a proposes x # alone\rb proposes y\r")
+    == "line 1: there's a line break that isn't LF or CR LF"
+}
