@@ -1,8 +1,30 @@
+import sim
 import ./model
 
 test "a roster reads back as it was written" (sketches: model.Sketches) {
   listings = model.listings_of(sketches)
   expect Roster.parse(model.text_of(listings)).listings == listings
+}
+
+// What Unicode counts as a line break, apart from LF and CR LF.
+const odd_breaks: List<Text> = ["\r", "\u{b}", "\u{c}", "\u{85}", "\u{2028}", "\u{2029}"]
+
+test "however its lines end, a roster is read whole or refused" (sketches: model.Sketches) {
+  listings = model.listings_of(sketches)
+  odd_break = sim.one_of(odd_breaks)
+  endings: List<Text> = ["\n", "\r\n", odd_break]
+  var text = ""
+  for line in model.text_of(listings).lines() {
+    comment = sim.one_of(["", " #", " # a note", "\n# a note"])
+    text.add("{line}{comment}{sim.one_of(endings)}")
+  }
+
+  roster = Roster.parse(text) catch _ {
+    expect text.replace("\r\n", "\n").contains(odd_break)
+    return
+  }
+
+  expect roster.listings == listings
 }
 
 test "a contact may be listed before or after the server that knows it" {
