@@ -30,7 +30,8 @@
 - A server may list itself as a contact, or list a contact twice, and neither changes the choice.
 - A roster is rejected if it's empty, isn't UTF-8, lists a server twice, or has a control character in
   a word.
-- A line of the roster ends at LF or CR LF. A CR by itself is a space, and so doesn't end a comment.
+- A line of the roster ends at LF or CR LF. Any other line break in the middle of a line, such as a CR
+  by itself, is rejected, even in a comment.
 - A member decides on the vote that makes a majority, so a unanimous core of five reports "3 of 5".
 - The time to the next crash, and the time that a server stays down, are each from 1 ms to four times
   `--max-delay`. So restarts come early in a long run, and it takes more of them to disturb its vote.

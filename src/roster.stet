@@ -1,6 +1,7 @@
 // The input: a line for each server, with the baseline that it proposes and the servers it knows.
 //
 //     alder proposes forge-47 knows birch cedar
+import unicode
 
 // A server's address, which is its position in the roster.
 pub type Id = Size
@@ -25,6 +26,7 @@ pub type Roster { pub readonly listings: List<Listing> }
 
 pub type Mistake =
   | no_servers
+  | odd_line_break(line: Int)
   | unprintable(line: Int)
   | malformed(line: Int)
   | listed_twice(line: Int, name: Text)
@@ -33,6 +35,7 @@ pub type Mistake =
 pub fn Mistake.message(self) -> Text {
   match self {
     :no_servers => "the roster lists no servers"
+    :odd_line_break(line) => "line {line}: there's a line break that isn't LF or CR LF"
     :unprintable(line) => "line {line}: there's a character that can't be printed"
     :malformed(line) => "line {line}: expected NAME proposes BASELINE [knows NAME...]"
     :listed_twice(line, name) => "line {line}: {name} is already listed"
@@ -110,6 +113,8 @@ fn parse_line(text: Str, line: Int) -> Entry? {
     says(text, entry.name, entry.proposal, entry.contacts)
   }
 
+  // An editor may show this as two lines, and a comment on the first would hide the second.
+  if unicode.trim(text).chars.any(is_line_break) { fail Mistake.odd_line_break(line) }
   words = read_words(text, line)
   match words {
     [] => none
@@ -122,6 +127,10 @@ fn parse_line(text: Str, line: Int) -> Entry? {
     }
     else => fail Mistake.malformed(line)
   }
+}
+
+fn is_line_break(char: Char) -> Bool {
+  char is '\n' | '\r' | '\u{b}' | '\u{c}' | '\u{85}' | '\u{2028}' | '\u{2029}'
 }
 
 fn read_words(text: Str, line: Int) -> List<Text> {

@@ -71,6 +71,7 @@ test complaint {
   "\u{7}a proposes x"           => "line 1: there's a character that can't be printed"
   "\na proposes x knows \u{7}"  => "line 2: there's a character that can't be printed"
   "#\n\na proposes x knows a b" => "line 3: the contact b has no line of its own"
+  "a proposes x\r\r\n\u{c}\n"   => "accepted"
   "a proposes x likes a"        => "line 1: expected NAME proposes BASELINE [knows NAME...]"
 }
 
