@@ -79,3 +79,11 @@ test "a comment can't hide a server behind a lone CR" {
   expect complaint("a proposes x # alone\rb proposes y\r")
     == "line 1: there's a line break that isn't LF or CR LF"
 }
+
+test "a no-break space separates words as a space does" {
+  roster = Roster.parse("a proposes x\u{a0}knows\u{a0}b\nb proposes y\u{a0}")
+  expect roster.listings == [
+    Listing { name: "a", proposal: "x", contacts: [1] },
+    Listing { name: "b", proposal: "y", contacts: [] },
+  ]
+}
