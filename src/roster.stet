@@ -47,8 +47,8 @@ pub fn Mistake.message(self) -> Text {
 data Entry { line: Int, name: Text, proposal: Baseline, contacts: List<Text> }
 
 // The words of a line, as far as its comment.
-spec fn words_of(line: Str) -> [List<u8>] {
-  words = line.word_list()
+spec fn words_of(line: Str) -> [Str] {
+  words = unicode.words(line)
   words[..(words.find_where(word => word.starts_with("#")) else words.size)]
 }
 
@@ -59,15 +59,15 @@ spec fn server_lines(lines: [Str]) -> [Str] { lines.filter(line => words_of(line
 spec fn says(line: Str, name: Text, proposal: Baseline, contacts: [Text]) -> Bool {
   words = words_of(line)
   words.size >= 3
-    and words[0] == name.bytes
-    and words[1] == "proposes".bytes
-    and words[2] == proposal.bytes
+    and words[0] == name
+    and words[1] == "proposes"
+    and words[2] == proposal
     and if words.size == 3 {
       contacts.size == 0
     } else {
-      words[3] == "knows".bytes
+      words[3] == "knows"
         and words.size == 4 + contacts.size
-        and every at, contact in contacts { words[4 + at] == contact.bytes }
+        and every at, contact in contacts { words[4 + at] == contact }
     }
 }
 
@@ -135,12 +135,11 @@ fn is_line_break(char: Char) -> Bool {
 
 fn read_words(text: Str, line: Int) -> List<Text> {
   claim if succeeds {
-    result.size == words_of(text).size
-      and every at, word in result { word.bytes == words_of(text)[at] }
+    result.size == words_of(text).size and every at, word in result { word == words_of(text)[at] }
   }
 
   var words = List<Text>()
-  for word in text.words() {
+  for word in unicode.words(text) {
     if word.starts_with("#") { break }
     if word.chars.any(char => char.is_unsafe_to_print()) { fail Mistake.unprintable(line) }
     words.push(word)

@@ -27,6 +27,26 @@ test "however its lines end, a roster is read whole or refused" (sketches: model
   expect roster.listings == listings
 }
 
+// The rest of Unicode's white space.
+const spaces = " \t\u{a0}\u{1680}\u{2000}\u{2001}\u{2002}\u{2003}\u{2004}\u{2005}\u{2006}\u{2007}"
+  + "\u{2008}\u{2009}\u{200a}\u{202f}\u{205f}\u{3000}"
+
+fn draw_gap(at_least: Int) -> Text {
+  List.filled_by(at_least + Sim.below(3), _ => "{sim.one_of(spaces.char_list())}").join("")
+}
+
+test "however its words are spaced, a roster reads the same" (sketches: model.Sketches) {
+  listings = model.listings_of(sketches)
+  var text = ""
+  for line in model.text_of(listings).lines() {
+    text.add(draw_gap(0))
+    for word in line.words() { text.add("{word}{draw_gap(1)}") }
+    text.add(sim.one_of(["\n", "# a note\n"]))
+  }
+
+  expect Roster.parse(text + draw_gap(0)).listings == listings
+}
+
 test "a contact may be listed before or after the server that knows it" {
   roster = Roster.parse("a proposes x knows c b\nb proposes y knows a\nc proposes x")
   expect roster.listings == [
