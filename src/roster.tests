@@ -107,3 +107,8 @@ test "a no-break space separates words as a space does" {
     Listing { name: "b", proposal: "y", contacts: [] },
   ]
 }
+
+test "a zero-width space can't split a majority" {
+  expect complaint("a proposes y knows b\nb proposes y\u{200b} knows c\nc proposes x knows a")
+    == "line 2: y\u{200b} looks like a word on line 1, but its characters differ"
+}
