@@ -47,6 +47,43 @@ test "however its words are spaced, a roster reads the same" (sketches: model.Sk
   expect Roster.parse(text + draw_gap(0)).listings == listings
 }
 
+const invisibles: List<Text> = [
+  "",
+  "\u{ad}",
+  "\u{200b}",
+  "\u{200d}",
+  "\u{2060}",
+  "\u{fe0f}",
+  "\u{feff}",
+]
+
+// One of the ways to write this word that a reader can't tell apart.
+fn draw_spelling(word: Str) -> Text {
+  var parts = word.replace("é", sim.one_of(["é", "e\u{301}"])).chars.map(char => "{char}")
+  parts.insert(Sim.below(parts.size + 1), sim.one_of(invisibles))
+  parts.join("")
+}
+
+test "two names or baselines are refused just if they differ, but look the same" {
+  (one, other) = (each("café", "cafe"), each("café", "cafe", "Café"))
+  (first, second) = (draw_spelling(one), draw_spelling(other))
+  is_name = each(false, true)
+  text = if is_name {
+    "{first} proposes x\nb proposes y\n{second} proposes x"
+  } else {
+    "a proposes {first}\nb proposes y\nc proposes {second}"
+  }
+
+  if one == other and first != second {
+    expect complaint(text)
+      == "line 3: {second} looks like a word on line 1, but its characters differ"
+  } else if is_name and first == second {
+    expect complaint(text) == "line 3: {second} is already listed"
+  } else {
+    expect complaint(text) == "accepted"
+  }
+}
+
 test "a contact may be listed before or after the server that knows it" {
   roster = Roster.parse("a proposes x knows c b\nb proposes y knows a\nc proposes x")
   expect roster.listings == [
