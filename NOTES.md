@@ -30,6 +30,9 @@
 - A server may list itself as a contact, or list a contact twice, and neither changes the choice.
 - A roster is rejected if it's empty, isn't UTF-8, lists a server twice, or has a control character in
   a word.
+- It's also rejected if two names, or two baselines, differ only by invisible characters or by how an
+  accent was typed. A word may have those, as some emoji do, if it's always spelled the same.
+- Any of Unicode's spaces separates words, including a no-break space.
 - A line of the roster ends at LF or CR LF. Any other line break in the middle of a line, such as a CR
   by itself, is rejected, even in a comment.
 - A member decides on the vote that makes a majority, so a unanimous core of five reports "3 of 5".

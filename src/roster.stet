@@ -30,6 +30,7 @@ pub type Mistake =
   | unprintable(line: Int)
   | malformed(line: Int)
   | listed_twice(line: Int, name: Text)
+  | look_alike(line: Int, word: Text, earlier_line: Int)
   | unknown_contact(line: Int, name: Text)
 
 pub fn Mistake.message(self) -> Text {
@@ -39,6 +40,8 @@ pub fn Mistake.message(self) -> Text {
     :unprintable(line) => "line {line}: there's a character that can't be printed"
     :malformed(line) => "line {line}: expected NAME proposes BASELINE [knows NAME...]"
     :listed_twice(line, name) => "line {line}: {name} is already listed"
+    :look_alike(line, word, earlier_line) =>
+      "line {line}: {word} looks like a word on line {earlier_line}, but its characters differ"
     :unknown_contact(line, name) => "line {line}: the contact {name} has no line of its own"
   }
 }
@@ -103,6 +106,8 @@ pub fn Roster.parse(text: Str) -> Roster {
   }
 
   if entries.is_empty() { fail Mistake.no_servers }
+  check_spellings(entries, entry => entry.name)
+  check_spellings(entries, entry => entry.proposal)
   Roster { listings: entries.map(entry => entry.resolve(ids)) }
 }
 
@@ -146,6 +151,26 @@ fn read_words(text: Str, line: Int) -> List<Text> {
   }
 
   words
+}
+
+// Refuses two words that a reader would take for one, since they'd be counted as two.
+fn check_spellings(entries: [Entry], word_of: fn(Entry) -> Text) {
+  var first_uses = Map<Text, Size>()
+  for at, entry in entries {
+    word = word_of(entry)
+    first = entries[first_uses.get_or_insert(appearance(word), at)]
+    if word_of(first) != word { fail Mistake.look_alike(entry.line, word, first.line) }
+  }
+}
+
+// The word without its invisible characters, and with each accent written in one way.
+fn appearance(word: Str) -> Text {
+  var visible = ""
+  for char in word.chars {
+    if not unicode.is_default_ignorable(char) { visible.push_char(char) }
+  }
+
+  unicode.nfc(visible)
 }
 
 fn Entry.resolve(self, ids: Map<Text, Id>) -> Listing {

@@ -57,26 +57,34 @@ const invisibles: List<Text> = [
   "\u{feff}",
 ]
 
-// One of the ways to write this word that a reader can't tell apart.
-fn draw_spelling(word: Str) -> Text {
-  var parts = word.replace("é", sim.one_of(["é", "e\u{301}"])).chars.map(char => "{char}")
-  parts.insert(Sim.below(parts.size + 1), sim.one_of(invisibles))
-  parts.join("")
+// Ways to write this word that a reader can't tell apart.
+fn spellings(word: Str) -> List<Text> {
+  var ways = List<Text>()
+  for accent in ["é", "e\u{301}"] {
+    chars = word.replace("é", accent).chars.map(char => "{char}")
+    for at in 0..=chars.size {
+      for invisible in invisibles {
+        ways.push_unique("{chars[..at].join("")}{invisible}{chars[at..].join("")}")
+      }
+    }
+  }
+
+  ways
 }
 
 test "two names or baselines are refused just if they differ, but look the same" {
-  (one, other) = (each("café", "cafe"), each("café", "cafe", "Café"))
-  (first, second) = (draw_spelling(one), draw_spelling(other))
+  (one, other) = (each("é", "e"), each("é", "e", "É"))
+  (first, second) = (each(spellings(one)), each(spellings(other)))
   is_name = each(false, true)
   text = if is_name {
-    "{first} proposes x\nb proposes y\n{second} proposes x"
+    "b proposes y\n{first} proposes x\n{second} proposes x"
   } else {
-    "a proposes {first}\nb proposes y\nc proposes {second}"
+    "b proposes y\na proposes {first}\nc proposes {second}"
   }
 
   if one == other and first != second {
     expect complaint(text)
-      == "line 3: {second} looks like a word on line 1, but its characters differ"
+      == "line 3: {second} looks like a word on line 2, but its characters differ"
   } else if is_name and first == second {
     expect complaint(text) == "line 3: {second} is already listed"
   } else {
