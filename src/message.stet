@@ -29,6 +29,10 @@ pub spec fn are_true(roster: Roster, envelopes: [Envelope]) -> Bool {
   every envelope in envelopes { is_true(roster, envelope) }
 }
 
+pub spec fn is_question(message: Message) -> Bool {
+  message is :ask_contacts | :ask_vote(_) | :ask_choice
+}
+
 // The choice does in place of a vote, since it ends the asker's election.
 pub spec fn answers(reply: Message, question: Message) -> Bool {
   match reply {

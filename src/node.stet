@@ -2,8 +2,8 @@
 // messages. Each method returns the messages to send, so there's no clock or network here.
 import ./discovery { Discovery, Standing, is_right }
 import ./election { Election, Majority, Round, Vote, is_honest, is_true_count, is_winner }
-import ./message { Envelope, Message, answers, are_true, is_true }
-import ./reach { has_one_core, is_in_core }
+import ./message { Envelope, Message, answers, are_true, is_question, is_true }
+import ./reach { has_one_core, is_in_core, reaches }
 import ./roster { Baseline, Id, Listing, Roster }
 
 pub type Basis = counted(Majority) | told_by(Id)
@@ -54,9 +54,12 @@ pub spec fn Server.is_blank(self) -> Bool {
   @discovery.is_at_start() and @standing is none and @election is none
 }
 
-// A server only tells the truth, and only in its own name.
+// A server only tells the truth, and only in its own name. It asks nobody that it can't reach.
 pub spec fn Server.may_send(self, envelopes: [Envelope]) -> Bool {
-  are_true(@roster, envelopes) and every envelope in envelopes { envelope.sender == @id }
+  are_true(@roster, envelopes) and every envelope in envelopes {
+    envelope.sender == @id
+      and if is_question(envelope.message) { reaches(@roster, @id, envelope.receiver) }
+  }
 }
 
 // It does nothing until its first `tick`.
@@ -85,8 +88,9 @@ pub fn Server.is_settled(self) -> Bool { @standing is not none and @decision is 
 pub fn Server.tick(edit self) -> List<Envelope> {
   claim @may_send(result)
 
-  // It never falls silent before it has settled.
+  // It never stops asking before it has settled.
   claim result.is_empty() == @is_settled()
+  claim every envelope in result { is_question(envelope.message) }
 
   if @standing is none and @discovery.is_complete() { @take_stand() }
   @open_questions()
