@@ -76,10 +76,21 @@ pub spec fn Election.is_open(self) -> Bool {
   not @poll.is_complete() and every baseline: Baseline { not @poll.has_majority(baseline) }
 }
 
+pub spec fn Election.has_counted(self, voter: Id, vote: Vote) -> Bool {
+  vote.round == @round()
+    and any seat, member in @poll.members { member == voter and @poll.votes[seat] == vote.baseline }
+}
+
+// The majority is made of the votes that it has counted in this round.
+pub spec fn Election.bears_out(self, majority: Majority) -> Bool {
+  majority.vote.round == @round() and majority.count == @poll.support(majority.vote.baseline)
+}
+
 // In each round a member has to collect every vote, including its own.
 pub fn Election.new(roster: ProofOnly<Roster>, me: Id, proposal: Str, core: [Id]) -> Election {
   proved require core == core_members(roster) and is_honest(roster, me, :first, proposal)
   claim result.roster == roster and result.me == me and result.is_open()
+  claim every voter: Id, vote: Vote { not result.has_counted(voter, vote) }
 
   Election { roster, me, proposal, poll: Poll.new(core) }
 }
@@ -109,7 +120,16 @@ pub fn Election.own_vote(self, round: Round) -> Vote? {
 pub fn Election.count(edit self, voter: Id, vote: Vote) -> Majority? {
   proved require is_honest(@roster, voter, vote.round, vote.baseline)
   claim @roster == old @roster and @me == old @me
-  claim if result is some(majority) { is_true_count(@roster, majority) }
+  claim if result is some(majority) {
+    is_true_count(@roster, majority) and @bears_out(majority) and @round() == (old self).round()
+  }
+
+  // It counts no vote but this one.
+  claim every member: Id, cast: Vote {
+    if @has_counted(member, cast) {
+      (old self).has_counted(member, cast) or (member == voter and cast == vote)
+    }
+  }
 
   // The votes can't run out without a winner.
   claim if (old self).is_open() and result is none { @is_open() }

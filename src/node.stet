@@ -41,6 +41,13 @@ pub type Server {
   // A member that hasn't decided has a vote left to ask for.
   claim if @decision is none and @election is some(election) { election.is_open() }
 
+  // When it decides on a count, it holds those votes.
+  claim every method {
+    if old @decision is none and @decision?.basis is some(:counted(majority)) {
+      @election is some(election) and election.bears_out(majority)
+    }
+  }
+
   claim has_one_core(@roster)
   claim @id < @roster.listings.size and @listing == @roster.listings[@id]
   claim @discovery.roster == @roster and @discovery.me == @id
@@ -52,6 +59,10 @@ pub type Server {
 // Its memory has no discoveries, no standing and no votes.
 pub spec fn Server.is_blank(self) -> Bool {
   @discovery.is_at_start() and @standing is none and @election is none
+}
+
+pub spec fn Server.has_counted(self, voter: Id, vote: Vote) -> Bool {
+  @election is some(election) and election.has_counted(voter, vote)
 }
 
 // A server only tells the truth, and only in its own name. It asks nobody that it can't reach.
@@ -92,6 +103,11 @@ pub fn Server.tick(edit self) -> List<Envelope> {
   claim result.is_empty() == @is_settled()
   claim every envelope in result { is_question(envelope.message) }
 
+  // It counts no vote but its own.
+  claim every voter: Id, vote: Vote {
+    if @has_counted(voter, vote) { (old self).has_counted(voter, vote) or voter == @id }
+  }
+
   if @standing is none and @discovery.is_complete() { @take_stand() }
   @open_questions()
 }
@@ -115,6 +131,13 @@ pub fn Server.receive(edit self, envelope: Envelope) -> List<Envelope> {
     result is [reply]
       and reply.receiver == envelope.sender
       and answers(reply.message, envelope.message)
+  }
+
+  // It counts another server's vote only when that server has sent it.
+  claim every voter: Id, vote: Vote {
+    if @has_counted(voter, vote) and not (old self).has_counted(voter, vote) and voter != @id {
+      envelope.sender == voter and envelope.message == :vote(vote)
+    }
   }
 
   sender = envelope.sender
