@@ -10,6 +10,11 @@
   group's contacts never lead outside it until each of them has answered.
 - **Who rejects two cores?** The command does, before any server starts. The servers couldn't: no
   member of one core ever hears of the other.
+- **When are two baselines the same?** Only if they're spelled the same. So `Forge-47` and `forge-47`
+  split a vote with no complaint, as does a letter that's borrowed from another alphabet.
+- **Can a name start with `#`?** No, that begins a comment, so `a proposes x knows #b` knows nobody.
+- **Should restarts be spread over the whole run?** They come one after another from its start. So
+  in a long run, the default three are over before the vote begins.
 
 ## What must always hold
 1. A server claims to be in the core only when everyone it can reach can also reach it, and says
@@ -37,8 +42,7 @@
   by itself, is rejected, even in a comment.
 - A member decides on the vote that makes a majority, so a unanimous core of five reports "3 of 5".
 - The time to the next crash, and the time that a server stays down, are each from 1 ms to four times
-  `--max-delay`. So restarts come early in a long run, and it takes more of them to disturb its vote.
-  A crash that picks a server that's already down is put off by another such time.
+  `--max-delay`. A crash that picks a server that's already down is put off by another such time.
 - A run goes on until every restart has happened, even if everyone has already decided.
 - The report gives the time when a server decided, and the discoveries that it made after its last
   restart.

@@ -50,10 +50,12 @@ that starts with `#` begins a comment.
 | `--trace` | Also prints each message as it arrives, and each restart | off |
 
 It exits with 0 after a choice, 1 for separate cores, 2 for a wrong option or roster, and 3 if the
-output couldn't be written.
+report or the trace couldn't be written. A closed pipe ends it quietly, with 141.
 
-Every server asks everyone that it can reach, so the work grows with the square of the core's size. A
-core of 1,000 takes about 20 seconds and 350 MB, and one of 2,000 about two minutes and 1.2 GB.
+Every server collects the contact list of everyone that it can reach, in the core or not, so the work
+can grow with the square of the roster's size, times the length of a list. With a few contacts each, a
+core of 1,000 takes about 20 seconds and 350 MB, and one of 2,000 about two minutes and 1.2 GB. A core
+of 400 who all know each other takes 560 MB. Rejecting a roster of 8,000 can take half a minute.
 
 ## What each server does
 1. **Discover** (src/discovery.stet). It asks everyone it hears of for their contacts. When all have
@@ -71,7 +73,7 @@ These hold for every roster, and for any delays and restarts.
 
 **Reading the roster.** If it's read without a complaint, there's one server for each line that isn't
 blank or a comment, with just the name, the proposal and the contacts written there. No two servers
-have the same name.
+have the same name. The proof takes lines and words as the library splits them.
 
 **Separate cores.** A roster that has been read is accepted if it has one core, and rejected if it has
 several. None has no core, and the check always ends. The rejection's text names every member of
@@ -80,6 +82,7 @@ every core. The proof stops at that text, before it's printed.
 **Discovery.**
 - A server says that it's in the core only if everyone it can reach can also reach it. If it says
   that it's outside, it does reach the server that it names, and that one can't reach it.
+- A server asks nobody that it can't reach.
 - At the end, each server has found exactly the servers that it can reach.
 
 **The choice.**
@@ -88,7 +91,8 @@ every core. The proof stops at that text, before it's printed.
 - There's a runoff only if no baseline has such a majority.
 - A server that decides on a count of votes is in the core, has the core's size right, and has
   counted more than half of it. In the first round it counts no more votes than members proposed that
-  baseline.
+  baseline. In either round, it counts another server's vote only when it's handed that vote in a
+  message from that server.
 
 **Restarts.**
 - No rule of a server and no step of the simulator, not even a crash, takes back or changes a
@@ -107,6 +111,10 @@ The proofs about a run stop at its findings, before they're put into words.
   answers get them there. The tests compare generated rosters with a slow model, which doesn't use
   the parser, while messages are reordered, lost and duplicated and servers restart.
 - That a well-formed roster is read without a complaint, and that a bad one gets the right complaint.
+- That a roster means what it looks like: any kind of space separates words, an odd line break hides no
+  server, and no invisible character makes two names or two baselines of one.
+- That the network delivers just the messages that were sent, once each. It's proved that what it
+  delivers is true.
 - The words and numbers of the report, every line of which is compared with the model, and those of
   the trace.
 - That the command passes on its input and options, prints the results, and exits with the right code.

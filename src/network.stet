@@ -33,7 +33,7 @@ pub type Network {
   queue: Heap<Scheduled> = Heap(),
   events_scheduled: Size = 0,
 }
-  // It never makes up or alters a message.
+  // Every message that's on its way is true.
   claim every scheduled in @queue.items() { is_possible(@roster, scheduled.event) }
   claim every method { @roster == old @roster }
 
