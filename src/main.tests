@@ -158,6 +158,32 @@ test "a roster that can't be read exits with 2" with scenarios {
   })
 }
 
+test "a capital letter can't split a majority" with scenarios {
+  five = """
+    a proposes forge-47 knows b
+    b proposes Forge-47 knows c
+    c proposes forge-47 knows d
+    d proposes fabric-15 knows e
+    e proposes fabric-15 knows a
+    """
+  with_tool(() => {
+    expect run_command("", input: five)
+      == bad_input("line 2: Forge-47 looks like a word on line 1, but its characters differ")
+  })
+}
+
+test "a capital letter can't give a server two votes" with scenarios {
+  twice = """
+    alder proposes x knows Alder birch
+    birch proposes w knows alder
+    Alder proposes x knows alder
+    """
+  with_tool(() => {
+    expect run_command("", input: twice)
+      == bad_input("line 3: Alder looks like a word on line 1, but its characters differ")
+  })
+}
+
 test "an option that's out of range exits with 2" with scenarios {
   with_tool(() => {
     expect run_command("pair --max-delay 0")
