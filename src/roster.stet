@@ -24,6 +24,20 @@ pub type Roster { pub readonly listings: List<Listing> }
     every i in 0..j { @listings[i].name != @listings[j].name }
   }
 
+  // No second spelling gives a server another vote, or splits the votes for a baseline.
+  claim every one in @listings {
+    every other in @listings {
+      not is_respelling(one.name, other.name) and not is_respelling(one.proposal, other.proposal)
+    }
+  }
+
+// They differ, but only by case, invisible characters or how an accent was typed.
+spec fn is_respelling(one: Text, other: Text) -> Bool {
+  one != other
+    and (unicode.fold_simple(one) == unicode.fold_simple(other)
+      or appearance(one) == appearance(other))
+}
+
 pub type Mistake =
   | no_servers
   | odd_line_break(line: Int)

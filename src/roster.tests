@@ -57,11 +57,14 @@ const invisibles: List<Text> = [
   "\u{feff}",
 ]
 
-// Ways to write this word that a reader can't tell apart.
-fn spellings(word: Str) -> List<Text> {
+// Each letter in either case, and with its accent typed in either way.
+const letters: List<List<Text>> = [["e", "E"], ["é", "e\u{301}", "É", "E\u{301}"]]
+
+// Those forms of a letter, with or without an invisible character.
+fn spellings(forms: [Text]) -> List<Text> {
   var ways = List<Text>()
-  for accent in ["é", "e\u{301}"] {
-    chars = word.replace("é", accent).chars.map(char => "{char}")
+  for form in forms {
+    chars = form.chars.map(char => "{char}")
     for at in 0..=chars.size {
       for invisible in invisibles {
         ways.push_unique("{chars[..at].join("")}{invisible}{chars[at..].join("")}")
@@ -73,7 +76,7 @@ fn spellings(word: Str) -> List<Text> {
 }
 
 test "two names or baselines are refused just if they differ, but look the same" {
-  (one, other) = (each("é", "e"), each("é", "e", "É"))
+  (one, other) = (each(letters), each(letters))
   (first, second) = (each(spellings(one)), each(spellings(other)))
   is_name = each(false, true)
   text = if is_name {
@@ -90,6 +93,47 @@ test "two names or baselines are refused just if they differ, but look the same"
   } else {
     expect complaint(text) == "accepted"
   }
+}
+
+// Whether these are refused as two baselines. They have to fare the same as two names.
+fn is_refused(first: Str, second: Str) -> Bool {
+  answer = complaint("a proposes {first}\nb proposes {second}")
+  expect complaint("{first} proposes x\n{second} proposes x") == answer
+  if answer == "accepted" { return false }
+  expect answer == "line 2: {second} looks like a word on line 1, but its characters differ"
+  true
+}
+
+fn typings(word: Str) -> List<Text> { [word, unicode.nfc(word), unicode.nfd(word)] }
+
+test "every character matches its other cases, however its accents were typed" {
+  accent = each("", "\u{301}", "\u{307}", "\u{30c}")
+  for pair in unicode.case_pairs().chunks(2) {
+    words = pair.map(code => "{Char.of(u32(code)) else panic("not a character")}{accent}")
+    for first in Set.of(typings(words[0])) {
+      for second in Set.of(typings(words[1])) {
+        // Normalizing moves an accent from an iota subscript to the letter before it.
+        has_moved = first.starts_with(accent) != second.starts_with(accent)
+        if first != second { expect is_refused(first, second) == not has_moved }
+      }
+    }
+  }
+}
+
+test is_refused {
+  "forge", "fORGe"            => true
+  "café", "C\u{ad}AFE\u{301}" => true
+  "οδός", "ΟΔΌΣ"              => true
+  "straße", "STRAẞE"          => true
+  "straße", "strasse"         => false
+  "straße", "STRASSE"         => false
+  "\u{fb01}x", "fix"          => false
+  "Café", "Cafe"              => false
+  "İ", "i"                    => false
+  "ı", "I"                    => false
+  "forge", "f\u{43e}rge"      => false  // That's a Cyrillic o.
+  "ᾳ", "ΑΙ"                   => true
+  "άι", "αί"                  => false
 }
 
 test "a contact may be listed before or after the server that knows it" {
@@ -138,6 +182,14 @@ test complaint {
   "#\n\na proposes x knows a b" => "line 3: the contact b has no line of its own"
   "a proposes x\r\r\n\u{c}\n"   => "accepted"
   "a proposes x likes a"        => "line 1: expected NAME proposes BASELINE [knows NAME...]"
+}
+
+test "a bad line is reported first, then a name's spelling, a baseline's and a missing contact" {
+  start = "a proposes x knows z\nb proposes X\n"
+  expect complaint(start + "A proposes x\nb proposes x") == "line 4: b is already listed"
+  expect complaint(start + "A proposes x")
+    == "line 3: A looks like a word on line 1, but its characters differ"
+  expect complaint(start) == "line 2: X looks like a word on line 1, but its characters differ"
 }
 
 test "a comment can't hide a server behind a lone CR" {
