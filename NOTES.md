@@ -10,11 +10,13 @@
   group's contacts never lead outside it until each of them has answered.
 - **Who rejects two cores?** The command does, before any server starts. The servers couldn't: no
   member of one core ever hears of the other.
-- **When are two baselines the same?** Only if they're spelled the same. So `Forge-47` and `forge-47`
-  split a vote with no complaint, as does a letter that's borrowed from another alphabet.
 - **Can a name start with `#`?** No, that begins a comment, so `a proposes x knows #b` knows nobody.
 - **Should restarts be spread over the whole run?** They come one after another from its start. So
   in a long run, the default three are over before the vote begins.
+- **Is the Greek iota subscript an accent or a letter?** Unicode makes it both: it can be typed as an
+  accent, and its capital is `Ι`. So `ᾳ` and `αι` are refused together, as are `ᾴ` and `άι`. But `ᾴ`
+  and `αί` are accepted, though a chain of retypings and changes of case leads from one to the other.
+  Refusing every such chain would make one word of `άι` and `αί`, which accent different letters.
 
 ## What must always hold
 1. A server claims to be in the core only when everyone it can reach can also reach it, and says
@@ -29,14 +31,16 @@
 8. A server that's down has forgotten its discoveries and votes, and hears and sends nothing.
 9. The votes that a server cites are a true count, out of the whole core. There's a runoff only if no
    baseline has a majority.
+10. No accepted roster has two baselines, or two names, that differ only by case, invisible characters
+    or how an accent was typed, in any mix.
 
 ## Other rules
 - A server that knows nobody is a core by itself.
 - A server may list itself as a contact, or list a contact twice, and neither changes the choice.
 - A roster is rejected if it's empty, isn't UTF-8, lists a server twice, or has a control character in
   a word.
-- It's also rejected if two names, or two baselines, differ only by invisible characters or by how an
-  accent was typed. A word may have those, as some emoji do, if it's always spelled the same.
+- A roster gets one complaint. A bad or repeated line comes first, then a name's second spelling, then
+  a baseline's, and then a contact that has no line.
 - Any of Unicode's spaces separates words, including a no-break space.
 - A line of the roster ends at LF or CR LF. Any other line break in the middle of a line, such as a CR
   by itself, is rejected, even in a comment.

@@ -35,12 +35,21 @@ The last is rejected:
     strangers: the contact lists produce 2 separate cores: {alder, birch} and {cedar, dogwood}
 
 The roster comes from the file, or else from standard input. It has a line for each server, and every
-contact needs a line of its own. Names and baselines are single words, whose case matters. A word
-that starts with `#` begins a comment.
+contact needs a line of its own. Names and baselines are single words. A word that starts with `#`
+begins a comment.
 
     alder proposes forge-47 knows birch cedar
     birch proposes fabric-15 knows alder
     cedar proposes forge-47   # knows nobody, so it's the whole core
+
+Spell each word one way. A roster is refused if two names, or two baselines, differ only by case, by
+invisible characters or by how an accent was typed, even outside the core. A word may have any of
+those if it's always spelled the same, and it's printed as written. A contact has to be spelled just
+as its server is, and names are never compared with baselines.
+
+Case is Unicode's, letter for letter: `É` matches `é`, but `ß` doesn't match `ss`, and `é` doesn't
+match `e`. Letters from different alphabets stay different, however alike they look. So a Cyrillic `о`
+in `forge` makes another baseline, and can split a vote with no complaint.
 
 | Option | Meaning | Default |
 |-|-|-|
@@ -73,7 +82,8 @@ These hold for every roster, and for any delays and restarts.
 
 **Reading the roster.** If it's read without a complaint, there's one server for each line that isn't
 blank or a comment, with just the name, the proposal and the contacts written there. No two servers
-have the same name. The proof takes lines and words as the library splits them.
+have the same name. No two names, and no two baselines, differ only by case. The proof takes lines,
+words and case as the library defines them.
 
 **Separate cores.** A roster that has been read is accepted if it has one core, and rejected if it has
 several. None has no core, and the check always ends. The rejection's text names every member of
@@ -112,7 +122,8 @@ The proofs about a run stop at its findings, before they're put into words.
   the parser, while messages are reordered, lost and duplicated and servers restart.
 - That a well-formed roster is read without a complaint, and that a bad one gets the right complaint.
 - That a roster means what it looks like: any kind of space separates words, an odd line break hides no
-  server, and no invisible character makes two names or two baselines of one.
+  server, and no mix of invisible characters, accents and case makes two names or two baselines of
+  one. It's proved that no two reduce to the same plain form, but that form is only tested.
 - That the network delivers just the messages that were sent, once each. It's proved that what it
   delivers is true.
 - The words and numbers of the report, every line of which is compared with the model, and those of

@@ -184,6 +184,56 @@ test "a capital letter can't give a server two votes" with scenarios {
   })
 }
 
+test "a second spelling is refused outside the core too, and in a contact" with scenarios {
+  outside = "a proposes café\n# b is outside the core\nb proposes CAFE\u{301} knows a\n"
+  with_tool(() => {
+    expect run_command("", input: outside)
+      == bad_input("line 3: CAFE\u{301} looks like a word on line 1, but its characters differ")
+    expect run_command("", input: "alder proposes x knows Birch\nbirch proposes x knows alder\n")
+      == bad_input("line 1: the contact Birch has no line of its own")
+  })
+}
+
+test "a word keeps its capitals, and a name isn't compared with a baseline" with scenarios {
+  stdout = """
+    Forge is in the core
+      found no other server
+      chose forge at 0 ms, on 1 of 1 votes in the first round
+
+    Messages: 0 sent, 0 lost to a server that was down
+    Core: Forge
+    Proposals in the core: forge (1)
+    Choice: forge
+
+    """
+  with_tool(() => {
+    expect run_command("--restarts 0 --max-delay 1", input: "Forge proposes forge knows Forge #b\n")
+      == CommandResult { stdout }
+  })
+}
+
+test "an accent makes another baseline, and a contact may be called knows" with scenarios {
+  input = "a proposes Café knows knows\nknows proposes Cafe\n"
+  stdout = """
+    a is outside the core: it reaches knows, which can't reach it
+      found knows
+      chose Cafe at 4 ms, as told by knows
+
+    knows is in the core
+      found no other server
+      chose Cafe at 0 ms, on 1 of 1 votes in the first round
+
+    Messages: 6 sent, 0 lost to a server that was down
+    Core: knows
+    Proposals in the core: Cafe (1)
+    Choice: Cafe
+
+    """
+  with_tool(() => {
+    expect run_command("--restarts 0 --max-delay 1", input: input) == CommandResult { stdout }
+  })
+}
+
 test "an option that's out of range exits with 2" with scenarios {
   with_tool(() => {
     expect run_command("pair --max-delay 0")

@@ -169,22 +169,62 @@ fn read_words(text: Str, line: Int) -> List<Text> {
 
 // Refuses two words that a reader would take for one, since they'd be counted as two.
 fn check_spellings(entries: [Entry], word_of: fn(Entry) -> Text) {
+  claim if succeeds {
+    every one in entries {
+      every other in entries { not is_respelling(word_of(one), word_of(other)) }
+    }
+  }
+
   var first_uses = Map<Text, Size>()
   for at, entry in entries {
+    invariant every _, use in first_uses { use < at }
+    invariant every i in 0..at {
+      first_uses.get(appearance(word_of(entries[i]))) is some(use)
+        and word_of(entries[use]) == word_of(entries[i])
+    }
+
+    invariant every i in 0..at {
+      first_uses.get(appearance(unicode.fold_simple(word_of(entries[i])))) is some(use)
+        and word_of(entries[use]) == word_of(entries[i])
+    }
+
+    invariant every j in 0..at {
+      every i in 0..at { not is_respelling(word_of(entries[i]), word_of(entries[j])) }
+    }
+
     word = word_of(entry)
-    first = entries[first_uses.get_or_insert(appearance(word), at)]
-    if word_of(first) != word { fail Mistake.look_alike(entry.line, word, first.line) }
+
+    // These differ only if an accent follows a Greek iota subscript, whose capital is a letter.
+    as_typed = first_uses.get_or_insert(appearance(word), at)
+    as_folded = first_uses.get_or_insert(appearance(unicode.fold_simple(word)), at)
+    for use in [as_typed, as_folded] {
+      first = entries[use]
+      if word_of(first) != word { fail Mistake.look_alike(entry.line, word, first.line) }
+    }
+
+    prove word_of(entries[as_typed]) == word
+    prove word_of(entries[as_folded]) == word
+    prove every i in 0..at {
+      if appearance(word_of(entries[i])) == appearance(word) { word_of(entries[i]) == word }
+    }
+
+    prove every i in 0..at {
+      if unicode.fold_simple(word_of(entries[i])) == unicode.fold_simple(word) {
+        word_of(entries[i]) == word
+      }
+    }
   }
 }
 
-// The word without its invisible characters, and with each accent written in one way.
+// The word without its invisible characters, in one case, and with each accent written in one way.
 fn appearance(word: Str) -> Text {
   var visible = ""
   for char in word.chars {
     if not unicode.is_default_ignorable(char) { visible.push_char(char) }
   }
 
-  unicode.nfc(visible)
+  // Accents are split off first, since a letter such as ǰ has no capital of its own.
+  unicode.fold_simple(unicode.nfd(visible))
 }
 
 fn Entry.resolve(self, ids: Map<Text, Id>) -> Listing {
