@@ -234,6 +234,17 @@ test "an accent makes another baseline, and a contact may be called knows" with 
   })
 }
 
+test "an unfinished contact list can't make one server the whole core" with scenarios {
+  unfinished = each("a proposes x knows #b\n", "a proposes x knows\n")
+  others = "b proposes y knows c\nc proposes y knows a\n"
+  with_tool(() => {
+    expect run_command("", input: "{unfinished}{others}")
+      == bad_input("line 1: expected NAME proposes BASELINE [knows NAME...]")
+    expect run_command("", input: "{others}{unfinished}")
+      == bad_input("line 3: expected NAME proposes BASELINE [knows NAME...]")
+  })
+}
+
 test "an option that's out of range exits with 2" with scenarios {
   with_tool(() => {
     expect run_command("pair --max-delay 0")
