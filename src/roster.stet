@@ -103,6 +103,13 @@ pub fn Roster.parse(text: Str) -> Roster {
     }
   }
 
+  // A server is taken to know nobody only if its line ends at its proposal.
+  claim if succeeds {
+    every id, listing in result.listings {
+      if listing.contacts.is_empty() { words_of(written[id]).size == 3 }
+    }
+  }
+
   var entries = List<Entry>(), ids = Map<Text, Id>()
   lines = text.trim_prefix("\u{feff}").lines()
   for index, line in lines {

@@ -145,6 +145,20 @@ test "a contact may be listed before or after the server that knows it" {
   ]
 }
 
+test "a contact list may be left out, but not left empty" {
+  (name, proposal) = (each("a", "knows"), each("x", "knows"))
+  (has_list, count) = each((false, 0), (true, 0), (true, 1), (true, 2))
+  list = if has_list { " knows" + " {name}".repeat(count) } else { "" }
+  ending = each("", " ", "\u{a0}", "\r\n", " #", " #a", "\t# knows a")
+  text = "{name} proposes {proposal}{list}{ending}"
+  if has_list and count == 0 {
+    expect Roster.parse(text) fails :malformed(1)
+  } else {
+    expect Roster.parse(text).listings
+      == [Listing { name, proposal, contacts: List.filled(count, Id(0)) }]
+  }
+}
+
 test "every contact is kept, in order, however many there are" {
   ids = List.filled_by(300, id => Id(id))
   contacts = ids.reversed().map(id => "s{id}").join(" ")
