@@ -10,7 +10,6 @@
   group's contacts never lead outside it until each of them has answered.
 - **Who rejects two cores?** The command does, before any server starts. The servers couldn't: no
   member of one core ever hears of the other.
-- **Can a name start with `#`?** No, that begins a comment, so `a proposes x knows #b` knows nobody.
 - **Should restarts be spread over the whole run?** They come one after another from its start. So
   in a long run, the default three are over before the vote begins.
 - **Is the Greek iota subscript an accent or a letter?** Unicode makes it both: it can be typed as an
@@ -33,9 +32,11 @@
    baseline has a majority.
 10. No accepted roster has two baselines, or two names, that differ only by case, invisible characters
     or how an accent was typed, in any mix.
+11. A server whose line has a contact list is never taken to know nobody.
 
 ## Other rules
 - A server that knows nobody is a core by itself.
+- A server or a baseline may be called `knows`.
 - A server may list itself as a contact, or list a contact twice, and neither changes the choice.
 - A roster is rejected if it's empty, isn't UTF-8, lists a server twice, or has a control character in
   a word.

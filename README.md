@@ -36,7 +36,8 @@ The last is rejected:
 
 The roster comes from the file, or else from standard input. It has a line for each server, and every
 contact needs a line of its own. Names and baselines are single words. A word that starts with `#`
-begins a comment.
+always begins a comment, so `knows b #c` knows only `b`. A server that knows nobody leaves out `knows`,
+since a contact list with no names in it is refused.
 
     alder proposes forge-47 knows birch cedar
     birch proposes fabric-15 knows alder
@@ -81,9 +82,9 @@ back with only its own line of the roster and its decision.
 These hold for every roster, and for any delays and restarts.
 
 **Reading the roster.** If it's read without a complaint, there's one server for each line that isn't
-blank or a comment, with just the name, the proposal and the contacts written there. No two servers
-have the same name. No two names, and no two baselines, differ only by case. The proof takes lines,
-words and case as the library defines them.
+blank or a comment, with just the name, the proposal and the contacts written there. A server knows
+nobody only if its line has no contact list. No two servers have the same name, and no two names, or
+two baselines, differ only by case. The proof takes lines, words and case as the library defines them.
 
 **Separate cores.** A roster that has been read is accepted if it has one core, and rejected if it has
 several. None has no core, and the check always ends. The rejection's text names every member of

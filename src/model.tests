@@ -36,7 +36,8 @@ pub fn text_of(listings: [Listing]) -> Text {
   var text = ""
   for listing in listings {
     contacts = names(listings, listing.contacts, " ")
-    text.add("{listing.name} proposes {listing.proposal} knows {contacts}\n")
+    list = if contacts.is_empty() { "" } else { " knows {contacts}" }
+    text.add("{listing.name} proposes {listing.proposal}{list}\n")
   }
 
   text

@@ -83,6 +83,7 @@ spec fn says(line: Str, name: Text, proposal: Baseline, contacts: [Text]) -> Boo
       contacts.size == 0
     } else {
       words[3] == "knows"
+        and contacts.size > 0
         and words.size == 4 + contacts.size
         and every at, contact in contacts { words[4 + at] == contact }
     }
@@ -145,7 +146,7 @@ fn parse_line(text: Str, line: Int) -> Entry? {
   match words {
     [] => none
     [name, "proposes", proposal] => Entry { line, name, proposal, contacts: [] }
-    [name, "proposes", proposal, "knows", ..] => Entry {
+    [name, "proposes", proposal, "knows", _, ..] => Entry {
       line,
       name,
       proposal,

@@ -168,7 +168,7 @@ test "every contact is kept, in order, however many there are" {
 }
 
 test "comments, blank lines, tabs, CR LF and a byte-order mark are skipped" {
-  roster = Roster.parse("\u{feff}# servers\r\n\r\n\té  proposes\tc#-9 knows # nobody yet\r\n")
+  roster = Roster.parse("\u{feff}# servers\r\n\r\n\té  proposes\tc#-9 # nobody yet\r\n")
   expect roster.listings == [Listing { name: "é", proposal: "c#-9", contacts: [] }]
 }
 
