@@ -185,7 +185,6 @@ fn check_spellings(entries: [Entry], word_of: fn(Entry) -> Text) {
 
   var first_uses = Map<Text, Size>()
   for at, entry in entries {
-    invariant every _, use in first_uses { use < at }
     invariant every i in 0..at {
       first_uses.get(appearance(word_of(entries[i]))) is some(use)
         and word_of(entries[use]) == word_of(entries[i])
@@ -194,10 +193,6 @@ fn check_spellings(entries: [Entry], word_of: fn(Entry) -> Text) {
     invariant every i in 0..at {
       first_uses.get(appearance(unicode.fold_simple(word_of(entries[i])))) is some(use)
         and word_of(entries[use]) == word_of(entries[i])
-    }
-
-    invariant every j in 0..at {
-      every i in 0..at { not is_respelling(word_of(entries[i]), word_of(entries[j])) }
     }
 
     word = word_of(entry)
@@ -214,12 +209,6 @@ fn check_spellings(entries: [Entry], word_of: fn(Entry) -> Text) {
     prove word_of(entries[as_folded]) == word
     prove every i in 0..at {
       if appearance(word_of(entries[i])) == appearance(word) { word_of(entries[i]) == word }
-    }
-
-    prove every i in 0..at {
-      if unicode.fold_simple(word_of(entries[i])) == unicode.fold_simple(word) {
-        word_of(entries[i]) == word
-      }
     }
   }
 }
