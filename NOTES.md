@@ -1,17 +1,6 @@
 # Notes
 
 ## Open questions
-- **What if no baseline has a majority?** The spec doesn't say. The core holds a runoff, in which
-  every member backs the baseline that had the most votes. Among equals, that's the first in byte
-  order, so `1.10` beats `1.9`.
-- **What does a restart erase?** Everything but the server's own line of the roster and its
-  decision, which are taken to be on its disk. It finds the core again from its own contacts.
-- **Can a server be gone for good?** No, every stopped server comes back. Nobody can tell that a
-  group's contacts never lead outside it until each of them has answered.
-- **Who rejects two cores?** The command does, before any server starts. The servers couldn't: no
-  member of one core ever hears of the other.
-- **Should restarts be spread over the whole run?** They come one after another from its start. So
-  in a long run, the default three are over before the vote begins.
 - **Is the Greek iota subscript an accent or a letter?** Unicode makes it both: it can be typed as an
   accent, and its capital is `Ι`. So `ᾳ` and `αι` are refused together, as are `ᾴ` and `άι`. But `ᾴ`
   and `αί` are accepted, though a chain of retypings and changes of case leads from one to the other.
@@ -35,6 +24,11 @@
 11. A server whose line has a contact list is never taken to know nobody.
 
 ## Other rules
+- Among baselines with equally many votes, the runoff goes to the first in byte order, so `1.10` beats
+  `1.9`.
+- Every stopped server comes back, and finds the core again from its own contacts.
+- The command rejects separate cores before any server starts. The servers couldn't: no member of one
+  core ever hears of the other.
 - A server that knows nobody is a core by itself.
 - A server or a baseline may be called `knows`.
 - A server may list itself as a contact, or list a contact twice, and neither changes the choice.
@@ -51,3 +45,5 @@
 - A run goes on until every restart has happened, even if everyone has already decided.
 - The report gives the time when a server decided, and the discoveries that it made after its last
   restart.
+- Rosters of thousands needn't be faster than README.md says.
+- On a full disk, a trace runs to its end before the command exits with 3, and `--help` exits with 101.

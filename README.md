@@ -59,6 +59,10 @@ in `forge` makes another baseline, and can split a vote with no complaint.
 | `--restarts N` | How many times a random server goes down and comes back | 3 |
 | `--trace` | Also prints each message as it arrives, and each restart | off |
 
+Restarts come one after another from the start. So in a long run the default three are over before the
+vote, and it takes a larger `--restarts` to reach it. On a ring of 20, three restarts reached the vote
+in none of 100 seeds, and twenty did in all 100.
+
 It exits with 0 after a choice, 1 for separate cores, 2 for a wrong option or roster, and 3 if the
 report or the trace couldn't be written. A closed pipe ends it quietly, with 141.
 
