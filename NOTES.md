@@ -1,10 +1,7 @@
 # Notes
 
 ## Open questions
-- **Is the Greek iota subscript an accent or a letter?** Unicode makes it both: it can be typed as an
-  accent, and its capital is `Ι`. So `ᾳ` and `αι` are refused together, as are `ᾴ` and `άι`. But `ᾴ`
-  and `αί` are accepted, though a chain of retypings and changes of case leads from one to the other.
-  Refusing every such chain would make one word of `άι` and `αί`, which accent different letters.
+None.
 
 ## What must always hold
 1. A server claims to be in the core only when everyone it can reach can also reach it, and says
@@ -12,30 +9,46 @@
 2. Contact lists that produce separate cores are rejected with every core named, and lists that
    produce one core are accepted.
 3. Every server that decides chooses the same baseline, and a member of the core proposed it.
-4. A baseline that more than half of the core proposed wins. Servers outside the core have no say.
+4. A baseline that more than half of the core proposed wins, whatever the fallbacks. Servers outside
+   the core have no say, by their proposals or their fallbacks.
 5. A server never takes back or changes its decision, even across a restart.
 6. Once the restarts stop, every server finds out where it stands, and decides.
-7. The roster is read just as it's written, with every contact of every server.
-8. A server that's down has forgotten its discoveries and votes, and hears and sends nothing.
+7. The roster is read just as it's written, with every fallback and contact of every server.
+8. A server that's down has forgotten its discoveries, its votes and the others' fallbacks, and hears
+   and sends nothing.
 9. The votes that a server cites are a true count, out of the whole core. There's a runoff only if no
    baseline has a majority.
 10. No accepted roster has two baselines, or two names, that differ only by case, invisible characters
-    or how an accent was typed, in any mix.
+    or how an accent was typed, in any mix. Proposals and fallbacks are both baselines. The exception is
+    the Greek iota subscript: `ᾴ` and `αί` are accepted together, though a chain of such changes links
+    them.
 11. A server whose line has a contact list is never taken to know nobody.
+12. After a runoff, no baseline that a member proposed can be run by more members than the choice,
+    counting each member once. A server can run just its proposal and its fallbacks.
+13. The report lists a server as unable to run the choice exactly when its line doesn't name that
+    baseline as its proposal or a fallback.
+14. A server learns another's fallbacks only from its first-round vote. With the same options, a run
+    has the same times and counts of messages as it has with its fallbacks removed.
+15. No accepted roster has a comma in a name, a proposal or a fallback.
 
 ## Other rules
-- Among baselines with equally many votes, the runoff goes to the first in byte order, so `1.10` beats
-  `1.9`.
+- Among proposals that equally many members can run, the runoff goes to the one that more proposed, and
+  then to the first in byte order, so `1.10` beats `1.9`.
+- The trace gives a vote's fallbacks as they're written, even one that repeats another or the proposal.
+  Such a fallback is also enough to add the report's two lines on who can run what.
 - Every stopped server comes back, and finds the core again from its own contacts.
 - The command rejects separate cores before any server starts. The servers couldn't: no member of one
   core ever hears of the other.
 - A server that knows nobody is a core by itself.
-- A server or a baseline may be called `knows`.
+- A server or a proposal may be called `knows`, but a fallback can't. Any of them may be called `or`,
+  and after `knows` that word is always a contact.
+- Only `,` counts as a comma, and not another script's. A contact with one is reported as having no line.
 - A server may list itself as a contact, or list a contact twice, and neither changes the choice.
 - A roster is rejected if it's empty, isn't UTF-8, lists a server twice, or has a control character in
   a word.
 - A roster gets one complaint. A bad or repeated line comes first, then a name's second spelling, then
-  a baseline's, and then a contact that has no line.
+  a baseline's, in reading order, and then a contact that has no line. Within a line, a wrong shape comes
+  before a comma, and a comma before a repeated name.
 - Any of Unicode's spaces separates words, including a no-break space.
 - A line of the roster ends at LF or CR LF. Any other line break in the middle of a line, such as a CR
   by itself, is rejected, even in a comment.
