@@ -52,6 +52,10 @@ Case is Unicode's, letter for letter: `É` matches `é`, but `ß` doesn't match 
 match `e`. Letters from different alphabets stay different, however alike they look. So a Cyrillic `о`
 in `forge` makes another baseline, and can split a vote with no complaint.
 
+The Greek iota subscript is an exception, since Unicode makes it both an accent and a case of `ι`. So
+`ᾳ` and `αι` are refused together, as are `ᾴ` and `άι`. But `ᾴ` and `αί` are accepted as two words,
+though a chain of retypings and changes of case leads from one to the other.
+
 | Option | Meaning | Default |
 |-|-|-|
 | `--seed N` | Decides every delay and restart, so the same seed repeats a run | 1 |

@@ -133,6 +133,9 @@ test is_refused {
   "ı", "I"                    => false
   "forge", "f\u{43e}rge"      => false  // That's a Cyrillic o.
   "ᾳ", "ΑΙ"                   => true
+  "ᾳ", "αι"                   => true
+  "ᾴ", "άι"                   => true
+  "ᾴ", "αί"                   => false
   "άι", "αί"                  => false
 }
 
