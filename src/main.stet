@@ -12,7 +12,7 @@ import ./roster { Roster }
 import ./simulation { Conditions }
 
 // Simulates servers that find their core and let it choose a baseline. The roster has a line for
-// each server: NAME proposes BASELINE [knows NAME...]
+// each server: NAME proposes BASELINE [or BASELINE]... [knows NAME...]
 data Options {
   file: cli.File?,         // the roster, which is read from standard input if there's no FILE
   seed: u64 = 1,           // the same seed repeats a run exactly

@@ -239,9 +239,18 @@ test "an unfinished contact list can't make one server the whole core" with scen
   others = "b proposes y knows c\nc proposes y knows a\n"
   with_tool(() => {
     expect run_command("", input: "{unfinished}{others}")
-      == bad_input("line 1: expected NAME proposes BASELINE [knows NAME...]")
+      == bad_input("line 1: expected NAME proposes BASELINE [or BASELINE]... [knows NAME...]")
     expect run_command("", input: "{others}{unfinished}")
-      == bad_input("line 3: expected NAME proposes BASELINE [knows NAME...]")
+      == bad_input("line 3: expected NAME proposes BASELINE [or BASELINE]... [knows NAME...]")
+  })
+}
+
+test "a fallback that's missing or has a second spelling exits with 2" with scenarios {
+  with_tool(() => {
+    expect run_command("", input: "a proposes x or y knows b\nb proposes y or knows a\n")
+      == bad_input("line 2: expected NAME proposes BASELINE [or BASELINE]... [knows NAME...]")
+    expect run_command("", input: "a proposes x or Quilt-23 knows b\nb proposes quilt-23 knows a\n")
+      == bad_input("line 2: quilt-23 looks like a word on line 1, but its characters differ")
   })
 }
 

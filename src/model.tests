@@ -2,16 +2,22 @@
 // listings that never went through the parser, so it can't share a slip in reading them.
 import ./roster { Id, Listing, Roster }
 
-pub type Mod = fabric | forge | quilt
+pub type Mod = fabric | forge | neo | quilt
 pub type Pick = Int where 0 <= it < 60
-pub data Sketch { proposal: Mod, contacts: List<Pick> } where contacts.size <= 5
+pub type Fallbacks = List<Mod> where it.size <= 3
+
+pub data Sketch { proposal: Mod, fallbacks: Fallbacks = [], contacts: List<Pick> }
+  where contacts.size <= 5
+
 pub type Sketches = List<Sketch> where 1 <= it.size <= 7
 
-// The servers are named s0, s1 and so on. A server may know itself, or list a contact twice.
+// The servers are named s0, s1 and so on. A server may know itself, list a contact or a fallback
+// twice, or give its proposal as a fallback.
 pub fn listings_of(sketches: [Sketch]) -> List<Listing> {
   List.filled_by(sketches.size, id => Listing {
     name: "s{id}",
     proposal: sketches[id].proposal.name,
+    fallbacks: sketches[id].fallbacks.map(fallback => "{fallback.name}"),
     contacts: sketches[id].contacts.map(pick => Id(pick % sketches.size)),
   })
 }
@@ -37,7 +43,8 @@ pub fn text_of(listings: [Listing]) -> Text {
   for listing in listings {
     contacts = names(listings, listing.contacts, " ")
     list = if contacts.is_empty() { "" } else { " knows {contacts}" }
-    text.add("{listing.name} proposes {listing.proposal}{list}\n")
+    fallbacks = listing.fallbacks.map(fallback => " or {fallback}").join("")
+    text.add("{listing.name} proposes {listing.proposal}{fallbacks}{list}\n")
   }
 
   text

@@ -1,6 +1,7 @@
-// The input: a line for each server, with the baseline that it proposes and the servers it knows.
+// The input: a line for each server, with the baseline that it proposes, any others that it can
+// run, and the servers it knows.
 //
-//     alder proposes forge-47 knows birch cedar
+//     alder proposes forge-47 or quilt-23 knows birch cedar
 import unicode
 
 // A server's address, which is its position in the roster.
@@ -9,7 +10,15 @@ pub type Id = Size
 pub type Baseline = Text
 
 // All that one server knows when it starts.
-pub data Listing { name: Text, proposal: Baseline, contacts: List<Id> }
+pub data Listing {
+  name: Text,
+  proposal: Baseline,
+  // As they were written, so one may repeat another, or the proposal.
+  fallbacks: List<Baseline> = [],
+  contacts: List<Id>,
+}
+
+pub spec fn Listing.baselines(self) -> [Baseline] { [@proposal] + @fallbacks }
 
 pub type Roster { pub readonly listings: List<Listing> }
   claim @listings.size > 0
@@ -27,7 +36,9 @@ pub type Roster { pub readonly listings: List<Listing> }
   // No second spelling gives a server another vote, or splits the votes for a baseline.
   claim every one in @listings {
     every other in @listings {
-      not is_respelling(one.name, other.name) and not is_respelling(one.proposal, other.proposal)
+      not is_respelling(one.name, other.name) and every mine in one.baselines() {
+        every theirs in other.baselines() { not is_respelling(mine, theirs) }
+      }
     }
   }
 
@@ -52,7 +63,8 @@ pub fn Mistake.message(self) -> Text {
     :no_servers => "the roster lists no servers"
     :odd_line_break(line) => "line {line}: there's a line break that isn't LF or CR LF"
     :unprintable(line) => "line {line}: there's a character that can't be printed"
-    :malformed(line) => "line {line}: expected NAME proposes BASELINE [knows NAME...]"
+    :malformed(line) =>
+      "line {line}: expected NAME proposes BASELINE [or BASELINE]... [knows NAME...]"
     :listed_twice(line, name) => "line {line}: {name} is already listed"
     :look_alike(line, word, earlier_line) =>
       "line {line}: {word} looks like a word on line {earlier_line}, but its characters differ"
@@ -61,7 +73,16 @@ pub fn Mistake.message(self) -> Text {
 }
 
 // A line whose contacts are still names, since they may be listed further down.
-data Entry { line: Int, name: Text, proposal: Baseline, contacts: List<Text> }
+data Entry {
+  line: Int,
+  name: Text,
+  proposal: Baseline,
+  fallbacks: List<Baseline>,
+  contacts: List<Text>,
+}
+
+// A name or a baseline, and where it was written.
+data Mention { line: Int, word: Text }
 
 // The words of a line, as far as its comment.
 spec fn words_of(line: Str) -> [Str] {
@@ -72,42 +93,56 @@ spec fn words_of(line: Str) -> [Str] {
 // The lines that aren't blank or only a comment.
 spec fn server_lines(lines: [Str]) -> [Str] { lines.filter(line => words_of(line).size > 0) }
 
-// The line reads NAME proposes BASELINE [knows NAME...], with just these words.
-spec fn says(line: Str, name: Text, proposal: Baseline, contacts: [Text]) -> Bool {
+// The line reads NAME proposes BASELINE [or BASELINE]... [knows NAME...], with just these words.
+spec fn says(
+  line: Str,
+  name: Text,
+  proposal: Baseline,
+  fallbacks: [Baseline],
+  contacts: [Text],
+) -> Bool {
   words = words_of(line)
-  words.size >= 3
+  end = 3 + 2 * fallbacks.size
+  words.size >= end
     and words[0] == name
     and words[1] == "proposes"
     and words[2] == proposal
-    and if words.size == 3 {
+    and (every at, fallback in fallbacks {
+      words[3 + 2 * at] == "or" and words[4 + 2 * at] == fallback and fallback != "knows"
+    })
+    and if words.size == end {
       contacts.size == 0
     } else {
-      words[3] == "knows"
+      words[end] == "knows"
         and contacts.size > 0
-        and words.size == 4 + contacts.size
-        and every at, contact in contacts { words[4 + at] == contact }
+        and words.size == end + 1 + contacts.size
+        and every at, contact in contacts { words[end + 1 + at] == contact }
     }
 }
 
 pub fn Roster.parse(text: Str) -> Roster {
   spec written = server_lines(text.trim_prefix("\u{feff}").lines())
 
-  // Each line gives one server, with the name, the proposal and all the contacts written there.
+  // Each line gives one server, with just the name, baselines and contacts written there.
   claim if succeeds {
     result.listings.size == written.size and every id, listing in result.listings {
       says(
         written[id],
         listing.name,
         listing.proposal,
+        listing.fallbacks,
         listing.contacts.map(contact => result.listings[contact].name),
       )
     }
   }
 
-  // A server is taken to know nobody only if its line ends at its proposal.
+  // A server is taken to know nobody only if its line ends at its baselines, with no `knows`.
   claim if succeeds {
     every id, listing in result.listings {
-      if listing.contacts.is_empty() { words_of(written[id]).size == 3 }
+      if listing.contacts.is_empty() {
+        words_of(written[id]).size == 3 + 2 * listing.fallbacks.size
+          and not words_of(written[id])[3..].has("knows")
+      }
     }
   }
 
@@ -118,7 +153,13 @@ pub fn Roster.parse(text: Str) -> Roster {
     invariant every id, entry in entries { ids.get(entry.name) == id }
     invariant entries.size == server_lines(lines[..index]).size
     invariant every id, entry in entries {
-      says(server_lines(lines[..index])[id], entry.name, entry.proposal, entry.contacts)
+      says(
+        server_lines(lines[..index])[id],
+        entry.name,
+        entry.proposal,
+        entry.fallbacks,
+        entry.contacts,
+      )
     }
 
     entry = parse_line(line, index + 1) else continue
@@ -128,8 +169,8 @@ pub fn Roster.parse(text: Str) -> Roster {
   }
 
   if entries.is_empty() { fail Mistake.no_servers }
-  check_spellings(entries, entry => entry.name)
-  check_spellings(entries, entry => entry.proposal)
+  check_spellings(entries.map(entry => Mention { line: entry.line, word: entry.name }))
+  check_spellings(baseline_mentions(entries))
   Roster { listings: entries.map(entry => entry.resolve(ids)) }
 }
 
@@ -137,23 +178,27 @@ pub fn Roster.parse(text: Str) -> Roster {
 fn parse_line(text: Str, line: Int) -> Entry? {
   claim if succeeds { (result is none) == (words_of(text).size == 0) }
   claim if succeeds and result is some(entry) {
-    says(text, entry.name, entry.proposal, entry.contacts)
+    says(text, entry.name, entry.proposal, entry.fallbacks, entry.contacts)
   }
 
   // An editor may show this as two lines, and a comment on the first would hide the second.
   if unicode.trim(text).chars.any(is_line_break) { fail Mistake.odd_line_break(line) }
   words = read_words(text, line)
-  match words {
-    [] => none
-    [name, "proposes", proposal] => Entry { line, name, proposal, contacts: [] }
-    [name, "proposes", proposal, "knows", _, ..] => Entry {
-      line,
-      name,
-      proposal,
-      contacts: words[4..],
-    }
+  if words.is_empty() { return none }
+  [name, "proposes", proposal, ..] = words else fail Mistake.malformed(line)
+  var fallbacks = List<Baseline>(), end: Size = 3
+  while words[end..] is ["or", fallback, ..] and fallback != "knows" {
+    fallbacks.push(fallback)
+    end += 2
+  }
+
+  contacts: List<Text> = match words[end..] {
+    [] => []
+    ["knows", _, ..] => words[end + 1..]
     else => fail Mistake.malformed(line)
   }
+
+  Entry { line, name, proposal, fallbacks, contacts }
 }
 
 fn is_line_break(char: Char) -> Bool {
@@ -175,40 +220,51 @@ fn read_words(text: Str, line: Int) -> List<Text> {
   words
 }
 
+// Every proposal and fallback, in reading order.
+fn baseline_mentions(entries: [Entry]) -> List<Mention> {
+  var mentions = List<Mention>()
+  for entry in entries {
+    mentions.push(Mention { line: entry.line, word: entry.proposal })
+    for word in entry.fallbacks { mentions.push(Mention { line: entry.line, word }) }
+  }
+
+  mentions
+}
+
 // Refuses two words that a reader would take for one, since they'd be counted as two.
-fn check_spellings(entries: [Entry], word_of: fn(Entry) -> Text) {
+fn check_spellings(mentions: [Mention]) {
   claim if succeeds {
-    every one in entries {
-      every other in entries { not is_respelling(word_of(one), word_of(other)) }
+    every one in mentions {
+      every other in mentions { not is_respelling(one.word, other.word) }
     }
   }
 
   var first_uses = Map<Text, Size>()
-  for at, entry in entries {
+  for at, mention in mentions {
     invariant every i in 0..at {
-      first_uses.get(appearance(word_of(entries[i]))) is some(use)
-        and word_of(entries[use]) == word_of(entries[i])
+      first_uses.get(appearance(mentions[i].word)) is some(use)
+        and mentions[use].word == mentions[i].word
     }
 
     invariant every i in 0..at {
-      first_uses.get(appearance(unicode.fold_simple(word_of(entries[i])))) is some(use)
-        and word_of(entries[use]) == word_of(entries[i])
+      first_uses.get(appearance(unicode.fold_simple(mentions[i].word))) is some(use)
+        and mentions[use].word == mentions[i].word
     }
 
-    word = word_of(entry)
+    word = mention.word
 
     // These differ only if an accent follows a Greek iota subscript, whose capital is a letter.
     as_typed = first_uses.get_or_insert(appearance(word), at)
     as_folded = first_uses.get_or_insert(appearance(unicode.fold_simple(word)), at)
     for use in [as_typed, as_folded] {
-      first = entries[use]
-      if word_of(first) != word { fail Mistake.look_alike(entry.line, word, first.line) }
+      first = mentions[use]
+      if first.word != word { fail Mistake.look_alike(mention.line, word, first.line) }
     }
 
-    prove word_of(entries[as_typed]) == word
-    prove word_of(entries[as_folded]) == word
+    prove mentions[as_typed].word == word
+    prove mentions[as_folded].word == word
     prove every i in 0..at {
-      if appearance(word_of(entries[i])) == appearance(word) { word_of(entries[i]) == word }
+      if appearance(mentions[i].word) == appearance(word) { mentions[i].word == word }
     }
   }
 }
@@ -228,12 +284,13 @@ fn Entry.resolve(self, ids: Map<Text, Id>) -> Listing {
   claim if succeeds {
     result.name == @name
       and result.proposal == @proposal
+      and result.fallbacks == @fallbacks
       and result.contacts.size == @contacts.size
       and every at, contact in result.contacts { ids.get(@contacts[at]) == contact }
   }
 
   contacts = @contacts.map(name => ids.get(name) else fail Mistake.unknown_contact(@line, name))
-  Listing { name: @name, proposal: @proposal, contacts }
+  Listing { name: @name, proposal: @proposal, fallbacks: @fallbacks, contacts }
 }
 
 pub fn Roster.name(self, id: Id) -> Str { @listings[id].name }

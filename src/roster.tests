@@ -180,17 +180,64 @@ test "a server may be named after a keyword" {
   expect roster.listings == [Listing { name: "knows", proposal: "proposes", contacts: [0] }]
 }
 
+test "fallbacks are kept as written, and may be called or" {
+  roster =
+    Roster.parse("or proposes or or or or y or y knows or\nb proposes knows or proposes # or z")
+  expect roster.listings == [
+    Listing { name: "or", proposal: "or", fallbacks: ["or", "y", "y"], contacts: [0] },
+    Listing { name: "b", proposal: "knows", fallbacks: ["proposes"], contacts: [] },
+  ]
+}
+
+test "each fallback needs its own or, and can't be knows" {
+  rest = each(
+    "or",
+    "or #y",
+    "or y or",
+    "or y z",
+    "OR y",
+    "or knows",
+    "or knows a",
+    "or knows knows a",
+    "or y or knows a",
+    "or y knows",
+    "or y z knows a",
+  )
+  expect complaint("a proposes x {rest}") == malformed(1)
+}
+
+test "after knows, or is a contact" {
+  expect complaint("a proposes x knows a or y") == "line 1: the contact or has no line of its own"
+}
+
+fn respelled(line: Int, word: Str, earlier_line: Int) -> Text {
+  "line {line}: {word} looks like a word on line {earlier_line}, but its characters differ"
+}
+
+test "proposals and fallbacks are spelled one way between them, in reading order" {
+  expect complaint("a proposes x or X") == respelled(1, "X", 1)
+  expect complaint("a proposes x or é or e\u{301}") == respelled(1, "e\u{301}", 1)
+  expect complaint("a proposes x\nb proposes y or z or X") == respelled(2, "X", 1)
+  expect complaint("a proposes x or y\nb proposes z or Y\nc proposes X") == respelled(2, "Y", 1)
+  expect complaint("a proposes x or y\nb proposes Y or X") == respelled(2, "Y", 1)
+  expect complaint("a proposes x or A") == "accepted"
+}
+
 fn complaint(text: Str) -> Text {
   _ = Roster.parse(text) catch mistake { return mistake.message() }
   "accepted"
 }
 
+fn malformed(line: Int) -> Text {
+  "line {line}: expected NAME proposes BASELINE [or BASELINE]... [knows NAME...]"
+}
+
 test complaint {
   ""                            => "the roster lists no servers"
   "# nobody\n"                  => "the roster lists no servers"
-  "\na proposes"                => "line 2: expected NAME proposes BASELINE [knows NAME...]"
-  "a proposes forge 47"         => "line 1: expected NAME proposes BASELINE [knows NAME...]"
-  "a knows b"                   => "line 1: expected NAME proposes BASELINE [knows NAME...]"
+  "\na proposes"                => malformed(2)
+  "a proposes forge 47"         => malformed(1)
+  "a knows b"                   => malformed(1)
   "a proposes x\na proposes y"  => "line 2: a is already listed"
   "a proposes x knows A"        => "line 1: the contact A has no line of its own"
   "a proposes \u{1b}[2J"        => "line 1: there's a character that can't be printed"
@@ -198,7 +245,7 @@ test complaint {
   "\na proposes x knows \u{7}"  => "line 2: there's a character that can't be printed"
   "#\n\na proposes x knows a b" => "line 3: the contact b has no line of its own"
   "a proposes x\r\r\n\u{c}\n"   => "accepted"
-  "a proposes x likes a"        => "line 1: expected NAME proposes BASELINE [knows NAME...]"
+  "a proposes x likes a"        => malformed(1)
 }
 
 test "a bad line is reported first, then a name's spelling, a baseline's and a missing contact" {
