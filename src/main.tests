@@ -254,6 +254,13 @@ test "a fallback that's missing or has a second spelling exits with 2" with scen
   })
 }
 
+test "a stray comma can't make another baseline" with scenarios {
+  input = "a proposes quilt-23 knows b\nb proposes x or quilt-23, or y knows a\n"
+  with_tool(() => {
+    expect run_command("", input: input) == bad_input("line 2: quilt-23, has a comma in it")
+  })
+}
+
 test "an option that's out of range exits with 2" with scenarios {
   with_tool(() => {
     expect run_command("pair --max-delay 0")

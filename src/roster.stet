@@ -33,6 +33,11 @@ pub type Roster { pub readonly listings: List<Listing> }
     every i in 0..j { @listings[i].name != @listings[j].name }
   }
 
+  // No stray comma makes another name or baseline.
+  claim every listing in @listings {
+    not listing.name.has(',') and every baseline in listing.baselines() { not baseline.has(',') }
+  }
+
   // No second spelling gives a server another vote, or splits the votes for a baseline.
   claim every one in @listings {
     every other in @listings {
@@ -54,6 +59,7 @@ pub type Mistake =
   | odd_line_break(line: Int)
   | unprintable(line: Int)
   | malformed(line: Int)
+  | comma(line: Int, word: Text)
   | listed_twice(line: Int, name: Text)
   | look_alike(line: Int, word: Text, earlier_line: Int)
   | unknown_contact(line: Int, name: Text)
@@ -65,6 +71,7 @@ pub fn Mistake.message(self) -> Text {
     :unprintable(line) => "line {line}: there's a character that can't be printed"
     :malformed(line) =>
       "line {line}: expected NAME proposes BASELINE [or BASELINE]... [knows NAME...]"
+    :comma(line, word) => "line {line}: {word} has a comma in it"
     :listed_twice(line, name) => "line {line}: {name} is already listed"
     :look_alike(line, word, earlier_line) =>
       "line {line}: {word} looks like a word on line {earlier_line}, but its characters differ"
@@ -196,6 +203,10 @@ fn parse_line(text: Str, line: Int) -> Entry? {
     [] => []
     ["knows", _, ..] => words[end + 1..]
     else => fail Mistake.malformed(line)
+  }
+
+  if words[..end].first_where(word => word.has(',')) is some(word) {
+    fail Mistake.comma(line, word)
   }
 
   Entry { line, name, proposal, fallbacks, contacts }

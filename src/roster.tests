@@ -210,6 +210,23 @@ test "after knows, or is a contact" {
   expect complaint("a proposes x knows a or y") == "line 1: the contact or has no line of its own"
 }
 
+test "the first name or baseline with a comma is named, if the line is well formed" {
+  expect complaint("a, proposes x, or y,") == "line 1: a, has a comma in it"
+  expect complaint("a proposes x,y or z,") == "line 1: x,y has a comma in it"
+  expect complaint("a proposes x or y or , or z, knows a") == "line 1: , has a comma in it"
+  expect complaint("a proposes x or y,") == "line 1: y, has a comma in it"
+  expect complaint("a proposes x or y, z") == malformed(1)
+  expect complaint("a, proposes x knows") == malformed(1)
+  expect complaint("a proposes x knows a, a") == "line 1: the contact a, has no line of its own"
+  expect complaint("a proposes x # or y, or z") == "accepted"
+}
+
+test "a line with a comma is reported in its turn, as any bad line is" {
+  expect complaint("a proposes x knows z\nA proposes X\na proposes y,\nb")
+    == "line 3: y, has a comma in it"
+  expect complaint("a proposes x\na proposes x\nb proposes y,") == "line 2: a is already listed"
+}
+
 fn respelled(line: Int, word: Str, earlier_line: Int) -> Text {
   "line {line}: {word} looks like a word on line {earlier_line}, but its characters differ"
 }
