@@ -9,10 +9,14 @@ import ./reach { core_members, is_in_core }
 import ./roster { Baseline, Id, Roster }
 
 pub type Round = first | runoff
-pub data Vote { round: Round, baseline: Baseline }
 
-// The votes that decided the election.
-pub data Majority { vote: Vote, count: Size, core_size: Size } where 2 * count > core_size
+// Only a vote in the first round has fallbacks, which are the voter's own.
+pub data Vote { round: Round, baseline: Baseline, fallbacks: List<Baseline> = [] }
+
+// The votes that decided the election. It outlasts a restart, so it mustn't hold anyone's
+// fallbacks.
+pub data Majority { round: Round, baseline: Baseline, count: Size, core_size: Size }
+  where 2 * count > core_size
 
 // What the members of the core proposed.
 pub spec fn proposals(roster: Roster) -> [Baseline] {
@@ -27,21 +31,23 @@ pub spec fn is_winner(roster: Roster, baseline: Baseline) -> Bool {
 }
 
 // This is how the rules have that server vote.
-pub spec fn is_honest(roster: Roster, voter: Id, round: Round, baseline: Baseline) -> Bool {
-  match round {
-    :first => voter < roster.listings.size and baseline == roster.listings[voter].proposal
-    :runoff => is_winner(roster, baseline)
+pub spec fn is_honest(roster: Roster, voter: Id, vote: Vote) -> Bool {
+  match vote.round {
+    :first => voter < roster.listings.size
+      and vote.baseline == roster.listings[voter].proposal
+      and vote.fallbacks == roster.listings[voter].fallbacks
+    :runoff => is_winner(roster, vote.baseline) and vote.fallbacks.is_empty()
   }
 }
 
 // It's a count for the winner, out of the whole core. In the first round, it has no more votes than
 // members proposed that baseline, and there's only a runoff if those weren't a majority.
 pub spec fn is_true_count(roster: Roster, majority: Majority) -> Bool {
-  proposers = proposals(roster).count_of(majority.vote.baseline)
-  is_winner(roster, majority.vote.baseline)
+  proposers = proposals(roster).count_of(majority.baseline)
+  is_winner(roster, majority.baseline)
     and majority.core_size == core_members(roster).size
     and 2 * majority.count > majority.core_size
-    and match majority.vote.round {
+    and match majority.round {
       :first => majority.count <= proposers
       :runoff => majority.count <= majority.core_size and 2 * proposers <= majority.core_size
     }
@@ -50,24 +56,23 @@ pub spec fn is_true_count(roster: Roster, majority: Majority) -> Bool {
 pub type Election {
   pub readonly roster: ProofOnly<Roster>,
   pub readonly me: Id,
-  proposal: Baseline,
+  first_vote: Vote,
   runoff_vote: Baseline? = none,
   // The count of the current round.
   poll: Poll,
 }
   claim @poll.members == core_members(@roster)
-  claim is_honest(@roster, @me, :first, @proposal)
+  claim @first_vote.round == :first and is_honest(@roster, @me, @first_vote)
   claim if @runoff_vote is some(baseline) {
     is_winner(@roster, baseline) and 2 * proposals(@roster).count_of(baseline) <= @poll.members.size
   }
   claim every seat, vote in @poll.votes {
     if vote is some(baseline) {
-      is_honest(
-        @roster,
-        @poll.members[seat],
-        if @runoff_vote is none { :first } else { :runoff },
-        baseline,
-      )
+      if @runoff_vote is none {
+        baseline == @roster.listings[@poll.members[seat]].proposal
+      } else {
+        is_winner(@roster, baseline)
+      }
     }
   }
 
@@ -83,16 +88,22 @@ pub spec fn Election.has_counted(self, voter: Id, vote: Vote) -> Bool {
 
 // The majority is made of the votes that it has counted in this round.
 pub spec fn Election.bears_out(self, majority: Majority) -> Bool {
-  majority.vote.round == @round() and majority.count == @poll.support(majority.vote.baseline)
+  majority.round == @round() and majority.count == @poll.support(majority.baseline)
 }
 
 // In each round a member has to collect every vote, including its own.
-pub fn Election.new(roster: ProofOnly<Roster>, me: Id, proposal: Str, core: [Id]) -> Election {
-  proved require core == core_members(roster) and is_honest(roster, me, :first, proposal)
+pub fn Election.new(
+  roster: ProofOnly<Roster>,
+  me: Id,
+  take first_vote: Vote,
+  core: [Id],
+) -> Election {
+  proved require core == core_members(roster)
+  proved require first_vote.round == :first and is_honest(roster, me, first_vote)
   claim result.roster == roster and result.me == me and result.is_open()
   claim every voter: Id, vote: Vote { not result.has_counted(voter, vote) }
 
-  Election { roster, me, proposal, poll: Poll.new(core) }
+  Election { roster, me, first_vote, poll: Poll.new(core) }
 }
 
 pub fn Election.round(self) -> Round {
@@ -108,17 +119,17 @@ pub fn Election.yet_to_vote(self) -> List<Id> {
 
 // This member's own vote, or none if it hasn't reached that round.
 pub fn Election.own_vote(self, round: Round) -> Vote? {
-  claim if result is some(vote) { is_honest(@roster, @me, vote.round, vote.baseline) }
+  claim if result is some(vote) { is_honest(@roster, @me, vote) }
 
   match round {
-    :first => Vote { round, baseline: @proposal }
+    :first => @first_vote
     :runoff => Vote { round, baseline: try @runoff_vote }
   }
 }
 
 // Counts a vote if it's for the current round, and starts the runoff if that's now needed.
 pub fn Election.count(edit self, voter: Id, vote: Vote) -> Majority? {
-  proved require is_honest(@roster, voter, vote.round, vote.baseline)
+  proved require is_honest(@roster, voter, vote)
   claim @roster == old @roster and @me == old @me
   claim if result is some(majority) {
     is_true_count(@roster, majority) and @bears_out(majority) and @round() == (old self).round()
@@ -149,7 +160,12 @@ pub fn Election.count(edit self, voter: Id, vote: Vote) -> Majority? {
       poll.majority_is_final(@poll, proposals(@roster), vote.baseline)
     }
 
-    return Majority { vote, count: @poll.support(vote.baseline), core_size: @poll.members.size }
+    return Majority {
+      round: vote.round,
+      baseline: vote.baseline,
+      count: @poll.support(vote.baseline),
+      core_size: @poll.members.size,
+    }
   }
 
   if vote.round == :first and @poll.is_complete() {

@@ -9,7 +9,7 @@ fn election_of(proposals: Str) -> Election {
   Election.new(
     proof_only(Roster.parse(text)),
     0,
-    words[0],
+    first(words[0]),
     List.filled_by(words.size, id => Id(id)),
   )
 }
@@ -20,7 +20,8 @@ fn runoff(baseline: Str) -> Vote { Vote { round: :runoff, baseline } }
 test "a majority decides without waiting for the rest" {
   var election = election_of("x y y")
   expect election.count(1, first("y")) is none
-  expect election.count(2, first("y")) == Majority { vote: first("y"), count: 2, core_size: 3 }
+  expect election.count(2, first("y"))
+    == Majority { round: :first, baseline: "y", count: 2, core_size: 3 }
   expect election.own_vote(:runoff) is none
 }
 
@@ -42,7 +43,8 @@ test "a tie goes to a runoff, which needs a majority too" {
   expect election.own_vote(:first) == first("y") and election.own_vote(:runoff) == runoff("x")
   expect election.count(0, runoff("x")) is none and election.count(1, runoff("x")) is none
   expect election.count(2, first("x")) is none  // It's a late copy from the first round.
-  expect election.count(3, runoff("x")) == Majority { vote: runoff("x"), count: 3, core_size: 4 }
+  expect election.count(3, runoff("x"))
+    == Majority { round: :runoff, baseline: "x", count: 3, core_size: 4 }
 }
 
 test "after a restart, a late runoff vote isn't counted in the first round" {

@@ -19,7 +19,7 @@ pub spec fn is_true(roster: Roster, envelope: Envelope) -> Bool {
     and envelope.receiver < roster.listings.size
     and match envelope.message {
       :contacts(contacts) => contacts == roster.listings[envelope.sender].contacts
-      :vote(vote) => is_honest(roster, envelope.sender, vote.round, vote.baseline)
+      :vote(vote) => is_honest(roster, envelope.sender, vote)
       :choice(baseline) => is_winner(roster, baseline)
       :ask_contacts | :ask_vote(_) | :ask_choice => true
     }

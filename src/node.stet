@@ -14,7 +14,7 @@ pub spec fn is_sound(roster: Roster, server: Id, decision: Decision) -> Bool {
   is_winner(roster, decision.baseline)
     and if decision.basis is :counted(majority) {
       is_in_core(roster, server)
-        and majority.vote.baseline == decision.baseline
+        and majority.baseline == decision.baseline
         and is_true_count(roster, majority)
     }
 }
@@ -188,12 +188,13 @@ fn Server.take_stand(edit self) {
   @standing = @discovery.standing()
   if @standing != :core { return }
   proof reach.member_finds_the_core(@roster, @id)
-  @election = Election.new(@roster, @id, @listing.proposal, @discovery.found())
+  first_vote = Vote { round: :first, baseline: @listing.proposal, fallbacks: @listing.fallbacks }
+  @election = Election.new(@roster, @id, first_vote, @discovery.found())
   @count_own_vote()
 }
 
 fn Server.receive_vote(edit self, voter: Id, vote: Vote) -> List<Envelope> {
-  proved require is_honest(@roster, voter, vote.round, vote.baseline)
+  proved require is_honest(@roster, voter, vote)
   claim @may_send(result)
 
   round = @election?.round()
@@ -210,11 +211,11 @@ fn Server.count_own_vote(edit self) {
 }
 
 fn Server.count(edit self, voter: Id, vote: Vote) {
-  proved require is_honest(@roster, voter, vote.round, vote.baseline)
+  proved require is_honest(@roster, voter, vote)
 
   edit election = @election else return
   majority = election.count(voter, vote) else return
-  decide(edit @decision, Decision { baseline: majority.vote.baseline, basis: :counted(majority) })
+  decide(edit @decision, Decision { baseline: majority.baseline, basis: :counted(majority) })
 }
 
 fn decide(edit saved: Decision?, decision: Decision) {

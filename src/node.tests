@@ -84,6 +84,16 @@ test "a restart erases a server's discoveries, but not its decision" {
   expect bench.servers[0].standing == :core and bench.servers[0].decision == decision
 }
 
+test "a server still votes with its own fallbacks after a restart" {
+  var bench = Bench.new(Roster.parse("a proposes x or z or x knows b\nb proposes y or w knows a"))
+  bench.exchange(_ => false)
+  bench.servers[0].restart()
+  bench.exchange(_ => false)
+  bench.deliver(Envelope { sender: 1, receiver: 0, message: :ask_vote(:first) })
+  expect bench.mail.map(envelope => envelope.message)
+    == [:vote(Vote { round: :first, baseline: "x", fallbacks: ["z", "x"] })]
+}
+
 test "a member isn't left in the runoff when its only peer decides, restarts and forgets it" {
   var bench = Bench.new(Roster.parse("a proposes y knows b\nb proposes x knows a"))
   for _ in 0..3 {

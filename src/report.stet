@@ -1,7 +1,7 @@
 // Puts a run into words.
 import ./community { Community }
 import ./discovery { Standing }
-import ./election { Round }
+import ./election { Round, Vote }
 import ./message { Envelope, Message }
 import ./node { Basis }
 import ./roster { Id, Roster }
@@ -58,7 +58,7 @@ fn standing_text(roster: Roster, standing: Standing) -> Text {
 fn basis_text(roster: Roster, basis: Basis) -> Text {
   match basis {
     :counted(majority) =>
-      "on {majority.count} of {majority.core_size} votes in {round_text(majority.vote.round)}"
+      "on {majority.count} of {majority.core_size} votes in {round_text(majority.round)}"
     :told_by(other) => "as told by {roster.name(other)}"
   }
 }
@@ -98,8 +98,17 @@ fn message_text(roster: Roster, message: Message) -> Text {
     :contacts([]) => "I know nobody"
     :contacts(contacts) => "I know {roster.names(contacts)}"
     :ask_vote(round) => "what's your vote in {round_text(round)}?"
-    :vote(vote) => "I vote for {vote.baseline} in {round_text(vote.round)}"
+    :vote(vote) => vote_text(vote)
     :ask_choice => "what was chosen?"
     :choice(baseline) => "{baseline} was chosen"
+  }
+}
+
+fn vote_text(vote: Vote) -> Text {
+  text = "I vote for {vote.baseline} in {round_text(vote.round)}"
+  if vote.fallbacks.is_empty() {
+    text
+  } else {
+    "{text}, and can also run {vote.fallbacks.join(", ")}"
   }
 }

@@ -94,3 +94,9 @@ test traced {
   :delivered(b_to_c(:ask_choice))             => "b -> c: what was chosen?"
   :delivered(b_to_c(:choice("x")))            => "b -> c: x was chosen"
 }
+
+test "a vote is traced with its fallbacks as they were written" {
+  vote = Vote { round: :first, baseline: "x", fallbacks: ["z", "x", "y", "z"] }
+  expect traced(:delivered(b_to_c(:vote(vote))))
+    == "b -> c: I vote for x in the first round, and can also run z, x, y, z"
+}
