@@ -1,12 +1,13 @@
 // The core's vote, as one member sees it. In the first round each member votes for its own
-// proposal. If all have voted and nothing has a majority, they all back the front-runner in a
-// runoff.
+// proposal. If all have voted and nothing has a majority, they all back the proposal that the most
+// can run in a runoff.
 //
 // A member's vote in either round follows from the roster alone, so one that forgets the election
 // and starts again can't contradict itself.
-import ./poll { Poll, leads }
+import ./poll { Poll }
 import ./reach { core_members, is_in_core }
 import ./roster { Baseline, Id, Roster }
+import ./runoff { Offer }
 
 pub type Round = first | runoff
 
@@ -23,11 +24,27 @@ pub spec fn proposals(roster: Roster) -> [Baseline] {
   core_members(roster).map(id => roster.listings[id].proposal)
 }
 
-// The baseline that the most members of the core proposed, or among equals, the first in byte
-// order.
+// What the members of the core can run.
+pub spec fn offers(roster: Roster) -> [Offer] {
+  core_members(roster).map(id => Offer {
+    proposal: roster.listings[id].proposal,
+    fallbacks: roster.listings[id].fallbacks,
+  })
+}
+
+// More than half of the core proposed it.
+pub spec fn has_majority(roster: Roster, baseline: Baseline) -> Bool {
+  2 * proposals(roster).count_of(baseline) > core_members(roster).size
+}
+
+pub spec fn is_split(roster: Roster) -> Bool {
+  every baseline: Baseline { not has_majority(roster, baseline) }
+}
+
+// The majority's proposal, or if there's no majority, the proposal that leads the runoff.
 pub spec fn is_winner(roster: Roster, baseline: Baseline) -> Bool {
   opaque
-  leads(proposals(roster), baseline)
+  has_majority(roster, baseline) or (is_split(roster) and runoff.leads(offers(roster), baseline))
 }
 
 // This is how the rules have that server vote.
@@ -41,15 +58,14 @@ pub spec fn is_honest(roster: Roster, voter: Id, vote: Vote) -> Bool {
 }
 
 // It's a count for the winner, out of the whole core. In the first round, it has no more votes than
-// members proposed that baseline, and there's only a runoff if those weren't a majority.
+// members proposed that baseline, and there's only a runoff if no baseline had a majority.
 pub spec fn is_true_count(roster: Roster, majority: Majority) -> Bool {
-  proposers = proposals(roster).count_of(majority.baseline)
   is_winner(roster, majority.baseline)
     and majority.core_size == core_members(roster).size
     and 2 * majority.count > majority.core_size
     and match majority.round {
-      :first => majority.count <= proposers
-      :runoff => majority.count <= majority.core_size and 2 * proposers <= majority.core_size
+      :first => majority.count <= proposals(roster).count_of(majority.baseline)
+      :runoff => majority.count <= majority.core_size and is_split(roster)
     }
 }
 
@@ -60,20 +76,27 @@ pub type Election {
   runoff_vote: Baseline? = none,
   // The count of the current round.
   poll: Poll,
+  // The fallbacks that came with the votes in `poll`, for those that had any.
+  fallbacks: Map<Id, List<Baseline>> = Map(),
 }
   claim @poll.members == core_members(@roster)
   claim @first_vote.round == :first and is_honest(@roster, @me, @first_vote)
-  claim if @runoff_vote is some(baseline) {
-    is_winner(@roster, baseline) and 2 * proposals(@roster).count_of(baseline) <= @poll.members.size
-  }
+  claim if @runoff_vote is some(baseline) { is_winner(@roster, baseline) and is_split(@roster) }
   claim every seat, vote in @poll.votes {
     if vote is some(baseline) {
       if @runoff_vote is none {
         baseline == @roster.listings[@poll.members[seat]].proposal
+          and (@fallbacks.get(@poll.members[seat]) else [])
+            == @roster.listings[@poll.members[seat]].fallbacks
       } else {
         is_winner(@roster, baseline)
       }
     }
+  }
+  claim every voter, fallbacks in @fallbacks {
+    @runoff_vote is none
+      and voter < @roster.listings.size
+      and fallbacks == @roster.listings[voter].fallbacks
   }
 
 // Nothing has won this round yet, and there's a vote still to come.
@@ -83,6 +106,7 @@ pub spec fn Election.is_open(self) -> Bool {
 
 pub spec fn Election.has_counted(self, voter: Id, vote: Vote) -> Bool {
   vote.round == @round()
+    and vote.fallbacks == (@fallbacks.get(voter) else [])
     and any seat, member in @poll.members { member == voter and @poll.votes[seat] == vote.baseline }
 }
 
@@ -147,6 +171,7 @@ pub fn Election.count(edit self, voter: Id, vote: Vote) -> Majority? {
 
   if vote.round != @round() { return none }
   @poll.record(voter, vote.baseline)
+  if not vote.fallbacks.is_empty() { @fallbacks[voter] = vote.fallbacks }
   prove if vote.round == :first { @poll.is_part_of(proposals(@roster)) }
   prove every baseline: Baseline {
     if vote.round == :runoff and is_winner(@roster, baseline) { baseline == vote.baseline }
@@ -157,7 +182,6 @@ pub fn Election.count(edit self, voter: Id, vote: Vote) -> Majority? {
   if @poll.has_majority(vote.baseline) {
     proof if vote.round == :first {
       poll.support_is_bounded(@poll, proposals(@roster), vote.baseline)
-      poll.majority_is_final(@poll, proposals(@roster), vote.baseline)
     }
 
     return Majority {
@@ -168,15 +192,22 @@ pub fn Election.count(edit self, voter: Id, vote: Vote) -> Majority? {
     }
   }
 
-  if vote.round == :first and @poll.is_complete() {
-    front_runner = @poll.front_runner()
-    if @poll.has_majority(front_runner) { return none }  // It won before this last vote came.
-    proof poll.support_is_bounded(@poll, proposals(@roster), front_runner)
+  if vote.round == :first and @poll.is_split() {
+    @runoff_vote = runoff.leader(offers_heard(@poll, @fallbacks))
     @poll = Poll.new(@poll.members)
-    @runoff_vote = front_runner
+    @fallbacks = Map()
   }
 
   none
+}
+
+fn offers_heard(poll: Poll, fallbacks: Map<Id, List<Baseline>>) -> List<Offer> {
+  require poll.is_complete()
+
+  List.filled_by(poll.members.size, seat => Offer {
+    proposal: poll.votes[seat] else panic("every member has voted"),
+    fallbacks: fallbacks.get(poll.members[seat]) else [],
+  })
 }
 
 // No two baselines both win.
@@ -184,8 +215,8 @@ pub proof fn one_winner(roster: Roster, one: Baseline, other: Baseline) {
   require is_winner(roster, one), is_winner(roster, other)
   claim one == other
 
-  // Both lead among the same proposals, where byte order breaks every tie.
-  poll.only_one_leads(proposals(roster), one, other)
+  // There's no room for two majorities, and in a runoff byte order breaks every tie.
+  if is_split(roster) { runoff.only_one_leads(offers(roster), one, other) }
 }
 
 // The winner was proposed by a member of the core.
@@ -200,6 +231,4 @@ pub proof fn winner_was_proposed(roster: Roster, winner: Baseline) {
 pub proof fn majority_wins(roster: Roster, baseline: Baseline) {
   require 2 * proposals(roster).count_of(baseline) > core_members(roster).size
   claim is_winner(roster, baseline)
-
-  poll.majority_leads(proposals(roster), baseline)
 }

@@ -47,6 +47,27 @@ test "a tie goes to a runoff, which needs a majority too" {
     == Majority { round: :runoff, baseline: "x", count: 3, core_size: 4 }
 }
 
+// A vote in the first round, from a member that can also run one other baseline.
+fn first_or(baseline: Str, fallback: Str) -> Vote {
+  Vote { round: :first, baseline, fallbacks: [fallback] }
+}
+
+test "a majority stands, though the last vote shows that more can run the loser" {
+  var election = election_of("x y y")
+  for voter in [1, 2] { _ = election.count(voter, first_or("y", "x")) }
+  expect election.count(0, first("x")) is none
+  expect election.round() == :first and election.own_vote(:runoff) is none
+}
+
+test "the runoff uses the fallbacks that were heard, once for each member" {
+  var election = election_of("x y z")
+  for _ in 0..3 { _ = election.count(1, first_or("y", "z")) }
+  _ = election.count(7, first_or("x", "z"))  // It isn't a member.
+  _ = election.count(2, first_or("z", "y"))
+  _ = election.count(0, first("x"))
+  expect election.own_vote(:runoff) == runoff("y")
+}
+
 test "after a restart, a late runoff vote isn't counted in the first round" {
   var election = election_of("x y")
   expect election.count(1, runoff("x")) is none

@@ -77,14 +77,40 @@ pub fn cores(listings: [Listing]) -> List<List<Id>> {
   cores
 }
 
-pub fn winner(listings: [Listing]) -> Text {
-  proposals = cores(listings)[0].map(id => listings[id].proposal)
-  var best = ""
-  for proposal in proposals.sorted() {
-    if proposals.count(each => each == proposal) > proposals.count(each => each == best) {
-      best = proposal
+pub fn can_run(listing: Listing, baseline: Str) -> Bool {
+  listing.proposal == baseline or listing.fallbacks.any(fallback => fallback == baseline)
+}
+
+pub data Score { baseline: Text, runners: Int, proposers: Int }
+
+// Every baseline that a member can run. First by how many can, then by how many proposed it, and
+// then in byte order, which is the order of Mod's cases.
+pub fn scores(listings: [Listing]) -> List<Score> {
+  core = cores(listings)[0]
+  var scores = List<Score>()
+  for runners in reverse 1..=core.size {
+    for proposers in reverse 0..=runners {
+      for mod in Mod.all {
+        if core.count(id => can_run(listings[id], mod.name)) == runners
+            and core.count(id => listings[id].proposal == mod.name) == proposers {
+          scores.push(Score { baseline: mod.name, runners, proposers })
+        }
+      }
     }
   }
 
-  best
+  scores
+}
+
+pub fn winner(listings: [Listing]) -> Text {
+  (core, ranked) = (cores(listings)[0], scores(listings))
+  if ranked.first_where(score => 2 * score.proposers > core.size) is some(majority) {
+    return majority.baseline
+  }
+
+  ranked.filter(score => score.proposers > 0)[0].baseline
+}
+
+pub fn without_fallbacks(listings: [Listing]) -> List<Listing> {
+  listings.map(listing => Listing { ..listing, fallbacks: [] })
 }

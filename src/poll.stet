@@ -61,6 +61,13 @@ pub fn Poll.is_complete(self) -> Bool {
   @cast == @members.size
 }
 
+// Every member has voted, and nothing has a majority.
+pub fn Poll.is_split(self) -> Bool {
+  claim result == (@is_complete() and every baseline: Baseline { not @has_majority(baseline) })
+
+  @is_complete() and not @votes.any(vote => vote is some(baseline) and @has_majority(baseline))
+}
+
 pub fn Poll.yet_to_vote(self) -> List<Id> {
   claim every id in result { @members.has(id) }
   claim every seat, vote in @votes { vote is not none or result.has(@members[seat]) }
@@ -73,38 +80,10 @@ pub fn Poll.yet_to_vote(self) -> List<Id> {
   members
 }
 
-// Nothing got more of these votes, and nothing that got as many comes before it in byte order.
-pub spec fn leads(votes: [Baseline], baseline: Baseline) -> Bool {
-  votes.has(baseline) and every rival in votes {
-    votes.count_of(rival) < votes.count_of(baseline)
-      or (votes.count_of(rival) == votes.count_of(baseline) and baseline <= rival)
-  }
-}
-
 // `intended` has every member's vote, and the poll has some of them.
 pub spec fn Poll.is_part_of(self, intended: [Baseline]) -> Bool {
   intended.size == @votes.size
     and every seat, vote in @votes { vote is none or vote == intended[seat] }
-}
-
-pub fn Poll.front_runner(self) -> Baseline {
-  require @is_complete()
-  claim every intended: List<Baseline> {
-    if @is_part_of(intended) { leads(intended, result) }
-  }
-
-  votes = @votes.filter_map(vote => vote)
-  votes.min_by(vote => (-@support(vote), vote[..])) else panic("a poll has at least one member")
-}
-
-pub proof fn only_one_leads(votes: [Baseline], one: Baseline, other: Baseline) {
-  require leads(votes, one), leads(votes, other)
-  claim one == other
-}
-
-pub proof fn majority_leads(votes: [Baseline], baseline: Baseline) {
-  require 2 * votes.count_of(baseline) > votes.size
-  claim leads(votes, baseline)
 }
 
 // A poll never has more votes for a baseline than were intended, and in the end it has them all.
@@ -112,15 +91,4 @@ pub proof fn support_is_bounded(poll: Poll, intended: [Baseline], baseline: Base
   require poll.is_part_of(intended)
   claim poll.support(baseline) <= intended.count_of(baseline)
   claim if poll.is_complete() { poll.support(baseline) == intended.count_of(baseline) }
-}
-
-// The votes that are still to come can't overturn a majority.
-pub proof fn majority_is_final(poll: Poll, intended: [Baseline], baseline: Baseline) {
-  require poll.is_part_of(intended), poll.has_majority(baseline)
-  claim leads(intended, baseline)
-
-  prove poll.votes.count(vote => vote == baseline) <= intended.count_of(baseline)
-
-  // So it has more than half of all the votes, which leaves fewer for any rival.
-  majority_leads(intended, baseline)
 }

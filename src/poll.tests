@@ -20,13 +20,14 @@ test x_has_majority {
   "x y x - x" => true
 }
 
-fn front_runner_of(votes: Str) -> Text { poll_of(votes).front_runner() }
+fn is_split(votes: Str) -> Bool { poll_of(votes).is_split() }
 
-test front_runner_of {
-  "z"         => "z"
-  "z y x z"   => "z"
-  "z y z y x" => "y"
-  "1.9 1.10"  => "1.10"
+test is_split {
+  "x"       => false
+  "x y"     => true
+  "x y -"   => false
+  "x y y"   => false
+  "x x y z" => true
 }
 
 test "a member's vote counts once, and a stranger's never" {

@@ -3,12 +3,12 @@
 import random
 import ./community { Community }
 import ./discovery { Standing, is_right }
-import ./election
+import ./election { has_majority, is_split }
 import ./message { Envelope }
 import ./network { Delay, Event, Network, is_possible }
 import ./node { Decision, Server, is_sound }
-import ./reach { is_in_core, reachable }
-import ./roster { Id, Roster }
+import ./reach { core_members, is_in_core, reachable }
+import ./roster { Baseline, Id, Roster }
 
 pub data Conditions { seed: u64, max_delay: Delay, restarts: u32 }
 
@@ -25,6 +25,10 @@ pub data Outcome { findings: List<Finding>, messages_sent: Size, messages_lost: 
 
 pub type Happening = delivered(Envelope) | lost(Envelope) | went_down(Id) | came_back(Id)
 
+spec fn members_who_can_run(roster: Roster, baseline: Baseline) -> Int {
+  core_members(roster).count(id => roster.listings[id].baselines().has(baseline))
+}
+
 // It passes each thing that happens to `observe`, with the time.
 pub fn run(community: Community, conditions: Conditions, observe: fn(Int, Happening)) -> Outcome {
   spec roster = community.roster
@@ -35,7 +39,7 @@ pub fn run(community: Community, conditions: Conditions, observe: fn(Int, Happen
     finding.found == reachable(roster, id) and is_right(roster, id, finding.standing)
   }
 
-  // Each chose the baseline that the most members of the core proposed, and cites only real votes.
+  // Each chose the winner, and cites only real votes.
   claim every id, finding in result.findings { is_sound(roster, id, finding.decision) }
 
   // However a winner is defined, no two servers disagree, and a member of the core proposed it.
@@ -51,6 +55,26 @@ pub fn run(community: Community, conditions: Conditions, observe: fn(Int, Happen
     }
   } by {
     election.winner_was_proposed(roster, finding.decision.baseline)
+  }
+
+  // Fallbacks never defeat a majority's proposal.
+  claim every finding in result.findings {
+    every baseline: Baseline {
+      if has_majority(roster, baseline) { finding.decision.baseline == baseline }
+    }
+  } by {
+    election.majority_wins(roster, baseline)
+    election.one_winner(roster, baseline, finding.decision.baseline)
+  }
+
+  // Without a majority, no member's proposal would have left fewer members behind.
+  claim every finding in result.findings {
+    every member in core_members(roster) {
+      if is_split(roster) {
+        members_who_can_run(roster, roster.listings[member].proposal)
+          <= members_who_can_run(roster, finding.decision.baseline)
+      }
+    }
   }
 
   // A server that's down sends nothing, since only one that's up can finish a turn.

@@ -23,6 +23,48 @@ test "every server ends as the model says" (
   }
 }
 
+// What happened when, and how many messages it took, without what any of them said.
+fn timeline(listings: [roster.Listing], conditions: Conditions) -> List<Text> {
+  var lines = List<Text>()
+  outcome = run(Community.of(model.roster_of(listings)), conditions, (time, happening) => {
+    lines.push(match happening {
+      :delivered(envelope) => "{time}: {envelope.sender} to {envelope.receiver}"
+      :lost(envelope) => "{time}: {envelope.sender} to {envelope.receiver}, lost"
+      :went_down(id) => "{time}: {id} down"
+      :came_back(id) => "{time}: {id} up"
+    })
+  })
+
+  for finding in outcome.findings { lines.push("decided at {finding.decided_at}") }
+  lines + ["{outcome.messages_sent} sent, {outcome.messages_lost} lost"]
+}
+
+test "fallbacks change no time and no count of messages" (
+  sketches: model.Sketches,
+  ring: model.Pick,
+  seed: u64,
+  max_delay: Delay,
+  restarts: u8,
+) {
+  listings = model.listings_with_one_core(sketches, ring)
+  conditions = Conditions { seed, max_delay, restarts }
+  expect timeline(listings, conditions) == timeline(model.without_fallbacks(listings), conditions)
+}
+
+test "every core of three, with up to one fallback each, chooses as the model says" {
+  sketches = List.filled_by(3, _ => {
+    mods: List<model.Mod> = [:fabric, :forge, :quilt]
+    fallbacks = each([List<model.Mod>()] + mods.map(mod => List.filled(1, mod)))
+    model.Sketch { proposal: each(mods), fallbacks, contacts: [] }
+  })
+
+  listings = model.listings_with_one_core(sketches, 2)
+  conditions = Conditions { seed: 1, max_delay: 20, restarts: 6 }
+  for finding in outcome_of(Community.of(model.roster_of(listings)), conditions).findings {
+    expect finding.decision.baseline == model.winner(listings)
+  }
+}
+
 const triangle = "a proposes x knows b\nb proposes y knows c\nc proposes z knows a"
 
 test "a seed repeats a run, and another seed changes it" {

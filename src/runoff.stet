@@ -1,0 +1,75 @@
+// Which baseline the members back when none has a majority: the proposal that the most can run.
+import ./roster { Baseline }
+
+// What one member can run.
+pub data Offer { proposal: Baseline, fallbacks: List<Baseline> }
+
+pub spec fn runners(offers: [Offer], baseline: Baseline) -> Int {
+  offers.count(offer => offer.proposal == baseline or offer.fallbacks.has(baseline))
+}
+
+pub spec fn proposers(offers: [Offer], baseline: Baseline) -> Int {
+  offers.count(offer => offer.proposal == baseline)
+}
+
+// More can run it than the rival, or else more proposed it, or else it's no later in byte order.
+pub spec fn holds_off(offers: [Offer], baseline: Baseline, rival: Baseline) -> Bool {
+  if runners(offers, baseline) != runners(offers, rival) {
+    runners(offers, baseline) > runners(offers, rival)
+  } else if proposers(offers, baseline) != proposers(offers, rival) {
+    proposers(offers, baseline) > proposers(offers, rival)
+  } else {
+    baseline <= rival
+  }
+}
+
+// It was proposed, and it holds off every other proposal.
+pub spec fn leads(offers: [Offer], baseline: Baseline) -> Bool {
+  (any offer in offers { offer.proposal == baseline })
+    and every offer in offers { holds_off(offers, baseline, offer.proposal) }
+}
+
+// How many members can run each baseline, and how many proposed it.
+pub type Tally { runners: Map<Baseline, Int>, proposers: Map<Baseline, Int> }
+
+pub fn Tally.of(offers: [Offer]) -> Tally {
+  claim every baseline: Baseline {
+    result.runners_of(baseline) == runners(offers, baseline)
+      and result.proposers_of(baseline) == proposers(offers, baseline)
+  }
+
+  var tally = Tally { runners: Map(), proposers: Map() }
+  for offer in offers {
+    tally.proposers.increment(offer.proposal)
+    tally.runners.increment(offer.proposal)
+
+    // A member counts once for a baseline, however often it names it.
+    for fallback in Set.of(offer.fallbacks) {
+      if fallback != offer.proposal { tally.runners.increment(fallback) }
+    }
+  }
+
+  tally
+}
+
+pub fn Tally.runners_of(self, baseline: Str) -> Int { @runners.get(baseline) else 0 }
+pub fn Tally.proposers_of(self, baseline: Str) -> Int { @proposers.get(baseline) else 0 }
+
+// The baseline with the lowest rank is ahead.
+fn Tally.rank(self, baseline: Str) -> (Int, Int, Str) {
+  (-@runners_of(baseline), -@proposers_of(baseline), baseline)
+}
+
+pub fn leader(offers: [Offer]) -> Baseline {
+  require offers.size > 0
+  claim leads(offers, result)
+
+  tally = Tally.of(offers)
+  best = offers.min_by(offer => tally.rank(offer.proposal)) else panic("there's at least one offer")
+  best.proposal
+}
+
+pub proof fn only_one_leads(offers: [Offer], one: Baseline, other: Baseline) {
+  require leads(offers, one), leads(offers, other)
+  claim one == other
+}
