@@ -4,7 +4,8 @@ import ./discovery { Standing }
 import ./election { Round, Vote }
 import ./message { Envelope, Message }
 import ./node { Basis }
-import ./roster { Id, Roster }
+import ./roster { Baseline, Id, Roster }
+import ./runoff { Offer, Tally }
 import ./simulation { Finding, Happening, Outcome }
 
 // The text has each core's names, in a pair of braces of their own.
@@ -30,7 +31,13 @@ pub fn outcome_text(community: Community, outcome: Outcome) -> Text {
   )
   text.add("Core: {community.roster.names(community.core)}\n")
   text.add("Proposals in the core: {proposals_text(community)}\n")
-  text.add("Choice: {outcome.findings[0].decision.baseline}\n")
+  choice = outcome.findings[0].decision.baseline
+  if community.roster.listings.any(listing => not listing.fallbacks.is_empty()) {
+    text.add("Can run in the core: {runners_text(community)}\n")
+    text.add("Can't run the choice: {left_behind_text(community.roster, choice)}\n")
+  }
+
+  text.add("Choice: {choice}\n")
   text
 }
 
@@ -74,6 +81,25 @@ fn proposals_text(community: Community) -> Text {
   for id in community.core { counts.increment(community.roster.listings[id].proposal) }
   ranked = counts.entry_list().sorted_by(entry => (-entry.value, entry.key[..]))
   ranked.map(entry => "{entry.key} ({entry.value})").join(", ")
+}
+
+fn runners_text(community: Community) -> Text {
+  tally = Tally.of(community.core.map(id => {
+    listing = community.roster.listings[id]
+    Offer { proposal: listing.proposal, fallbacks: listing.fallbacks }
+  }))
+
+  tally.ranked()
+    .map(baseline => {
+      hint = if tally.proposers_of(baseline) == 0 { ", not proposed" } else { "" }
+      "{baseline} ({tally.runners_of(baseline)}{hint})"
+    })
+    .join(", ")
+}
+
+fn left_behind_text(roster: Roster, choice: Baseline) -> Text {
+  unable = roster.unable_to_run(choice)
+  if unable.is_empty() { "no server" } else { roster.names(unable) }
 }
 
 pub fn trace_line(roster: Roster, time: Int, happening: Happening) -> Text {

@@ -48,13 +48,32 @@ fn expected_proposals(listings: [Listing], core: [Id]) -> Text {
   ranked.join(", ")
 }
 
+// The two lines that a roster without fallbacks doesn't get.
+fn expected_fallback_lines(listings: [Listing]) -> List<Text> {
+  if listings == model.without_fallbacks(listings) { return [] }
+  scores = model.scores(listings).map(score => match score.proposers {
+    0 => "{score.baseline} ({score.runners}, not proposed)"
+    else => "{score.baseline} ({score.runners})"
+  })
+
+  unable = listings.filter(listing => not model.can_run(listing, model.winner(listings)))
+  names = if unable.is_empty() {
+    "no server"
+  } else {
+    unable.map(listing => listing.name).join(", ")
+  }
+
+  ["Can run in the core: {scores.join(", ")}", "Can't run the choice: {names}"]
+}
+
 test "every line of the report is as the model says" (
   sketches: model.Sketches,
   ring: model.Pick,
   seed: u64,
   restarts: u8,
 ) {
-  listings = model.listings_with_one_core(sketches, ring)
+  drawn = model.listings_with_one_core(sketches, ring)
+  listings = each(drawn, model.without_fallbacks(drawn))
   core = model.cores(listings)[0]
   community = Community.of(model.roster_of(listings))
   outcome = simulation.run(community, Conditions { seed, max_delay: 20, restarts }, (_, _) => {})
@@ -67,8 +86,10 @@ test "every line of the report is as the model says" (
     "Messages: {outcome.messages_sent} sent, {outcome.messages_lost} lost to a server that was down",
     "Core: {model.names(listings, core, ", ")}",
     "Proposals in the core: {expected_proposals(listings, core)}",
-    "Choice: {model.winner(listings)}",
   ]
+
+  lines += expected_fallback_lines(listings)
+  lines.push("Choice: {model.winner(listings)}")
 
   expect outcome_text(community, outcome) == lines.join("\n") + "\n"
 }

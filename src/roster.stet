@@ -304,6 +304,19 @@ fn Entry.resolve(self, ids: Map<Text, Id>) -> Listing {
   Listing { name: @name, proposal: @proposal, fallbacks: @fallbacks, contacts }
 }
 
+// The servers that can't run this baseline, in the roster's order.
+pub fn Roster.unable_to_run(self, baseline: Baseline) -> List<Id> {
+  claim result
+    == range_list(0, @listings.size).filter(id => not @listings[id].baselines().has(baseline))
+
+  var unable = List<Id>()
+  for id, listing in @listings {
+    if listing.proposal != baseline and not listing.fallbacks.has(baseline) { unable.push(id) }
+  }
+
+  unable
+}
+
 pub fn Roster.name(self, id: Id) -> Str { @listings[id].name }
 
 // The name of each of these servers, with commas between them.

@@ -60,6 +60,11 @@ fn Tally.rank(self, baseline: Str) -> (Int, Int, Str) {
   (-@runners_of(baseline), -@proposers_of(baseline), baseline)
 }
 
+// Every baseline that a member can run, proposed or not, in the runoff's order.
+pub fn Tally.ranked(self) -> List<Baseline> {
+  @runners.keys().sorted_by(baseline => @rank(baseline))
+}
+
 pub fn leader(offers: [Offer]) -> Baseline {
   require offers.size > 0
   claim leads(offers, result)
