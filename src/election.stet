@@ -193,7 +193,12 @@ pub fn Election.count(edit self, voter: Id, vote: Vote) -> Majority? {
   }
 
   if vote.round == :first and @poll.is_split() {
-    @runoff_vote = runoff.leader(offers_heard(@poll, @fallbacks))
+    proof split_poll_shows_a_split(@roster, @poll)
+    heard = offers_heard(@poll, @fallbacks)
+    prove heard == offers(@roster)
+    leader = runoff.leader(heard)
+    prove is_winner(@roster, leader)
+    @runoff_vote = leader
     @poll = Poll.new(@poll.members)
     @fallbacks = Map()
   }
@@ -203,11 +208,24 @@ pub fn Election.count(edit self, voter: Id, vote: Vote) -> Majority? {
 
 fn offers_heard(poll: Poll, fallbacks: Map<Id, List<Baseline>>) -> List<Offer> {
   require poll.is_complete()
+  claim result.size == poll.members.size and every seat, offer in result {
+    poll.votes[seat] == offer.proposal
+      and offer.fallbacks == (fallbacks.get(poll.members[seat]) else [])
+  }
 
   List.filled_by(poll.members.size, seat => Offer {
     proposal: poll.votes[seat] else panic("every member has voted"),
     fallbacks: fallbacks.get(poll.members[seat]) else [],
   })
+}
+
+proof fn split_poll_shows_a_split(roster: Roster, votes: Poll) {
+  require votes.is_part_of(proposals(roster)), votes.is_split()
+  claim is_split(roster)
+
+  prove every baseline: Baseline { not has_majority(roster, baseline) } by {
+    poll.support_is_bounded(votes, proposals(roster), baseline)
+  }
 }
 
 // No two baselines both win.
@@ -231,4 +249,24 @@ pub proof fn winner_was_proposed(roster: Roster, winner: Baseline) {
 pub proof fn majority_wins(roster: Roster, baseline: Baseline) {
   require 2 * proposals(roster).count_of(baseline) > core_members(roster).size
   claim is_winner(roster, baseline)
+}
+
+pub spec fn members_who_can_run(roster: Roster, baseline: Baseline) -> Int {
+  core_members(roster).count(id => roster.listings[id].baselines().has(baseline))
+}
+
+proof fn runners_are_members(roster: Roster, baseline: Baseline) {
+  claim runoff.runners(offers(roster), baseline) == members_who_can_run(roster, baseline)
+}
+
+// If the core is split, no member's proposal can be run by more members than the winner.
+pub proof fn winner_suits_the_most(roster: Roster, winner: Baseline, member: Id) {
+  require is_winner(roster, winner), core_members(roster).has(member)
+  claim if is_split(roster) {
+    members_who_can_run(roster, roster.listings[member].proposal)
+      <= members_who_can_run(roster, winner)
+  }
+
+  runners_are_members(roster, winner)
+  runners_are_members(roster, roster.listings[member].proposal)
 }

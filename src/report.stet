@@ -98,6 +98,11 @@ fn runners_text(community: Community) -> Text {
 }
 
 fn left_behind_text(roster: Roster, choice: Baseline) -> Text {
+  // It names just the servers that have the choice neither as a proposal nor as a fallback.
+  spec left = range_list(0, roster.listings.size)
+    .filter(id => not roster.listings[id].baselines().has(choice))
+  claim if left.size == 0 { result == "no server" } else { result.bytes == roster.name_list(left) }
+
   unable = roster.unable_to_run(choice)
   if unable.is_empty() { "no server" } else { roster.names(unable) }
 }

@@ -88,6 +88,12 @@ data Entry {
   contacts: List<Text>,
 }
 
+spec fn Entry.has_no_comma(self) -> Bool {
+  not @name.has(',')
+    and not @proposal.has(',')
+    and every fallback in @fallbacks { not fallback.has(',') }
+}
+
 // A name or a baseline, and where it was written.
 data Mention { line: Int, word: Text }
 
@@ -127,6 +133,17 @@ spec fn says(
     }
 }
 
+proof fn knows_is_no_fallback(line: Str, name: Text, proposal: Baseline, fallbacks: [Baseline]) {
+  claim if says(line, name, proposal, fallbacks, []) { not words_of(line)[3..].has("knows") }
+
+  // After the proposal, the words come in pairs of `or` and a fallback.
+  if says(line, name, proposal, fallbacks, []) {
+    prove every at in 3..words_of(line).size {
+      words_of(line)[at] == "or" or words_of(line)[at] == fallbacks[(at - 3) / 2]
+    }
+  }
+}
+
 pub fn Roster.parse(text: Str) -> Roster {
   spec written = server_lines(text.trim_prefix("\u{feff}").lines())
 
@@ -151,6 +168,8 @@ pub fn Roster.parse(text: Str) -> Roster {
           and not words_of(written[id])[3..].has("knows")
       }
     }
+  } by {
+    knows_is_no_fallback(written[id], listing.name, listing.proposal, listing.fallbacks)
   }
 
   var entries = List<Entry>(), ids = Map<Text, Id>()
@@ -158,6 +177,7 @@ pub fn Roster.parse(text: Str) -> Roster {
   for index, line in lines {
     invariant every name, id in ids { id < entries.size and entries[id].name == name }
     invariant every id, entry in entries { ids.get(entry.name) == id }
+    invariant every entry in entries { entry.has_no_comma() }
     invariant entries.size == server_lines(lines[..index]).size
     invariant every id, entry in entries {
       says(
@@ -177,7 +197,14 @@ pub fn Roster.parse(text: Str) -> Roster {
 
   if entries.is_empty() { fail Mistake.no_servers }
   check_spellings(entries.map(entry => Mention { line: entry.line, word: entry.name }))
-  check_spellings(baseline_mentions(entries))
+  baselines = baseline_mentions(entries)
+  check_spellings(baselines)
+  prove every entry in entries {
+    every word in [entry.proposal] + entry.fallbacks {
+      baselines.has(Mention { line: entry.line, word })
+    }
+  }
+
   Roster { listings: entries.map(entry => entry.resolve(ids)) }
 }
 
@@ -187,6 +214,8 @@ fn parse_line(text: Str, line: Int) -> Entry? {
   claim if succeeds and result is some(entry) {
     says(text, entry.name, entry.proposal, entry.fallbacks, entry.contacts)
   }
+
+  claim if succeeds and result is some(entry) { entry.has_no_comma() }
 
   // An editor may show this as two lines, and a comment on the first would hide the second.
   if unicode.trim(text).chars.any(is_line_break) { fail Mistake.odd_line_break(line) }
@@ -233,6 +262,11 @@ fn read_words(text: Str, line: Int) -> List<Text> {
 
 // Every proposal and fallback, in reading order.
 fn baseline_mentions(entries: [Entry]) -> List<Mention> {
+  claim every entry in entries {
+    result.has(Mention { line: entry.line, word: entry.proposal })
+      and every word in entry.fallbacks { result.has(Mention { line: entry.line, word }) }
+  }
+
   var mentions = List<Mention>()
   for entry in entries {
     mentions.push(Mention { line: entry.line, word: entry.proposal })

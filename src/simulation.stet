@@ -3,7 +3,7 @@
 import random
 import ./community { Community }
 import ./discovery { Standing, is_right }
-import ./election { has_majority, is_split }
+import ./election { has_majority, is_split, members_who_can_run }
 import ./message { Envelope }
 import ./network { Delay, Event, Network, is_possible }
 import ./node { Decision, Server, is_sound }
@@ -24,10 +24,6 @@ pub data Finding {
 pub data Outcome { findings: List<Finding>, messages_sent: Size, messages_lost: Size }
 
 pub type Happening = delivered(Envelope) | lost(Envelope) | went_down(Id) | came_back(Id)
-
-spec fn members_who_can_run(roster: Roster, baseline: Baseline) -> Int {
-  core_members(roster).count(id => roster.listings[id].baselines().has(baseline))
-}
 
 // It passes each thing that happens to `observe`, with the time.
 pub fn run(community: Community, conditions: Conditions, observe: fn(Int, Happening)) -> Outcome {
@@ -75,6 +71,8 @@ pub fn run(community: Community, conditions: Conditions, observe: fn(Int, Happen
           <= members_who_can_run(roster, finding.decision.baseline)
       }
     }
+  } by {
+    election.winner_suits_the_most(roster, finding.decision.baseline, member)
   }
 
   // A server that's down sends nothing, since only one that's up can finish a turn.
