@@ -64,6 +64,7 @@ fn find_cores(roster: Roster) -> List<List<Id>> {
       any core in cores { core == reachable(roster, member) }
     }
 
+    // So no core is missed.
     invariant every earlier in 0..id {
       if is_in_core(roster, earlier) { members.has(earlier) }
     }

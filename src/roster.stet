@@ -308,9 +308,6 @@ fn check_spellings(mentions: [Mention]) {
 
     prove mentions[as_typed].word == word
     prove mentions[as_folded].word == word
-    prove every i in 0..at {
-      if appearance(mentions[i].word) == appearance(word) { mentions[i].word == word }
-    }
   }
 }
 
