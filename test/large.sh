@@ -18,6 +18,26 @@ expect_count 300 '^core.* is in the core$'
 expect_count 300 '^tail.* is outside the core'
 expect_count 600 '^  chose mod0 '
 
+# On a ring of 300, each proposes a baseline of its own, and all but the first can also run mod7.
+awk 'BEGIN {
+  print "s0 proposes mod0 knows s1"
+  for (i = 1; i < 300; i++) print "s" i, "proposes mod" i, "or spare or mod7 knows s" (i + 1) % 300
+}' > fallbacks
+"$PROGRAM" fallbacks --restarts 300 > out
+expect_count 300 '^  chose mod7 '
+expect_count 1 '^Can run in the core: mod7 (299), spare (299, not proposed), mod0 (1), '
+expect_count 1 "^Can't run the choice: s0$"
+
+# One line has 200,000 fallbacks, and only the last was proposed.
+awk 'BEGIN {
+  printf "a proposes x"
+  for (i = 1; i < 200000; i++) printf " or spare%d", i
+  print " or y knows b"
+  print "b proposes y knows a"
+}' > wide
+"$PROGRAM" wide > out
+expect_count 2 '^  chose y '
+
 # 50,000 servers know only the hub, which is a core by itself.
 awk 'BEGIN {
   print "hub proposes own"
