@@ -10,6 +10,7 @@ and the rest hear the result. Meanwhile the simulator delays messages and restar
 
     tmp/main examples/modders.txt
     tmp/main examples/split-vote.txt --seed 7 --restarts 10 --trace
+    tmp/main examples/fallbacks.txt
     tmp/main examples/two-cores.txt
 
 The first prints a paragraph for each server, and then the result:
@@ -43,10 +44,15 @@ since a contact list with no names in it is refused.
     birch proposes fabric-15 knows alder
     cedar proposes forge-47   # knows nobody, so it's the whole core
 
+A proposal may be followed by *fallbacks*, each after its own `or`. A server *can run* just its proposal
+and its fallbacks. Their order means nothing, and a repeat counts once. So a line's full form is
+`NAME proposes BASELINE [or BASELINE]... [knows NAME...]`. A name or a baseline with a comma in it is
+refused, since `quilt-23,` would be another baseline than `quilt-23`.
+
 Spell each word one way. A roster is refused if two names, or two baselines, differ only by case, by
-invisible characters or by how an accent was typed, even outside the core. A word may have any of
-those if it's always spelled the same, and it's printed as written. A contact has to be spelled just
-as its server is, and names are never compared with baselines.
+invisible characters or by how an accent was typed, even outside the core. Fallbacks count as baselines
+here. A word may have any of those if it's always spelled the same, and it's printed as written. A
+contact has to be spelled just as its server is, and names are never compared with baselines.
 
 Case is Unicode's, letter for letter: `É` matches `é`, but `ß` doesn't match `ss`, and `é` doesn't
 match `e`. Letters from different alphabets stay different, however alike they look. So a Cyrillic `о`
@@ -73,14 +79,41 @@ report or the trace couldn't be written. A closed pipe ends it quietly, with 141
 Every server collects the contact list of everyone that it can reach, in the core or not, so the work
 can grow with the square of the roster's size, times the length of a list. With a few contacts each, a
 core of 1,000 takes about 20 seconds and 350 MB, and one of 2,000 about two minutes and 1.2 GB. A core
-of 400 who all know each other takes 560 MB. Rejecting a roster of 8,000 can take half a minute.
+of 400 who all know each other takes 560 MB. Rejecting a roster of 8,000 can take half a minute. Each
+member also collects all the others' fallbacks. In a core of 1,000, two each add about 90 MB, and twenty
+each add about 850 MB.
+
+## How fallbacks change the choice
+A proposal from more than half of the core always wins. Otherwise the runoff goes to the baseline that
+the most members can run, among those that a member proposed. A tie goes to the one that more members
+proposed, and then to the first in byte order. This is examples/fallbacks.txt:
+
+    alder    proposes forge-47   or neo-21               knows birch
+    birch    proposes forge-47   or quilt-23  or neo-21  knows cedar
+    cedar    proposes quilt-23   or neo-21               knows dogwood
+    dogwood  proposes fabric-15  or neo-21  or quilt-23  knows elm
+    elm      proposes paper-1    or quilt-23  or neo-21  knows alder
+    fern     proposes neo-21     or forge-47             knows elm
+
+Without its fallbacks it would choose forge-47, which only two of the five members can run. With them:
+
+    Proposals in the core: forge-47 (2), fabric-15 (1), paper-1 (1), quilt-23 (1)
+    Can run in the core: neo-21 (5, not proposed), quilt-23 (4), forge-47 (2), fabric-15 (1), paper-1 (1)
+    Can't run the choice: alder, fern
+    Choice: quilt-23
+
+The middle two lines appear if any server has a fallback. The first counts the members that can run each
+baseline. All five can run neo-21, but only fern proposed it, and fern is outside the core, so that's
+just a hint for next time. The second lists every server that can't run the choice, in the core or not,
+or else says `no server`. Those servers still choose it.
 
 ## What each server does
 1. **Discover** (src/discovery.stet). It asks everyone it hears of for their contacts. When all have
    answered, it's in the core if they can all reach it.
-2. **Vote** (src/election.stet). A member votes for its own proposal, collects the others' votes, and
-   decides once more than half of the core backs one baseline. If all have voted and none has a
-   majority, they all back the front-runner in a runoff.
+2. **Vote** (src/election.stet). A member votes for its own proposal, and sends its fallbacks with that
+   vote. It collects the others' votes, and decides once more than half of the core backs one baseline.
+   If all have voted and none has a majority, they all back the proposal that the most can run in a
+   runoff (src/runoff.stet).
 3. **Hear the choice** (src/node.stet). A server outside the core asks its contacts what was chosen.
 
 It repeats each question until it's answered. While it's down, messages to it are lost, and it comes
@@ -90,9 +123,10 @@ back with only its own line of the roster and its decision.
 These hold for every roster, and for any delays and restarts.
 
 **Reading the roster.** If it's read without a complaint, there's one server for each line that isn't
-blank or a comment, with just the name, the proposal and the contacts written there. A server knows
-nobody only if its line has no contact list. No two servers have the same name, and no two names, or
-two baselines, differ only by case. The proof takes lines, words and case as the library defines them.
+blank or a comment, with just the name, the proposal, the fallbacks and the contacts written there. A
+server knows nobody only if its line has no contact list. No two servers have the same name, no name or
+baseline has a comma, and no two names, or two baselines, differ only by case. The proof takes lines,
+words and case as the library defines them.
 
 **Separate cores.** A roster that has been read is accepted if it has one core, and rejected if it has
 several. None has no core, and the check always ends. The rejection's text names every member of
@@ -105,19 +139,24 @@ every core. The proof stops at that text, before it's printed.
 - At the end, each server has found exactly the servers that it can reach.
 
 **The choice.**
-- Every server that decides chooses the same baseline, which a member of the core proposed. It's the
-  one that the most members proposed, so a majority of the core always gets its way.
-- There's a runoff only if no baseline has such a majority.
+- Every server that decides chooses the same baseline, which a member of the core proposed. If more
+  than half of the core proposed one, it's that one, whatever the fallbacks.
+- There's a runoff only if no baseline has such a majority. Then no baseline that a member proposed can
+  be run by more members than the choice, counting each member once, and ties are broken as above.
 - A server that decides on a count of votes is in the core, has the core's size right, and has
   counted more than half of it. In the first round it counts no more votes than members proposed that
   baseline. In either round, it counts another server's vote only when it's handed that vote in a
-  message from that server.
+  message from that server, with the same fallbacks.
+
+**Who is left behind.** For any baseline, the text that lists who can't run it names just the servers that
+have it neither as a proposal nor as a fallback, in the roster's order. That the report prints this text,
+and for the choice, is only tested.
 
 **Restarts.**
 - No rule of a server and no step of the simulator, not even a crash, takes back or changes a
   decision, or the time that was noted for it.
-- From when a server goes down until it comes back, it holds no discoveries and no votes, and it
-  sends nothing.
+- From when a server goes down until it comes back, it holds no discoveries, no votes and no other
+  server's fallbacks, and it sends nothing.
 
 **Keeping at it.** Until a server knows where it stands and has decided, it asks something whenever
 it's prompted to. It answers any question that it's handed, if it knows the answer. A round of votes
@@ -133,6 +172,7 @@ The proofs about a run stop at its findings, before they're put into words.
 - That a roster means what it looks like: any kind of space separates words, an odd line break hides no
   server, and no mix of invisible characters, accents and case makes two names or two baselines of
   one. It's proved that no two reduce to the same plain form, but that form is only tested.
+- That fallbacks change no time and no count of messages.
 - That the network delivers just the messages that were sent, once each. It's proved that what it
   delivers is true.
 - The words and numbers of the report, every line of which is compared with the model, and those of
