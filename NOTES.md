@@ -1,7 +1,11 @@
 # Notes
 
 ## Open questions
-None.
+- What should `--without` do when it leaves out every contact of a server that remains? The ticket has
+  servers "carry on with the contacts that remain", but rule 11 forbids taking that server to know
+  nobody. It would be a core by itself, and could choose for everyone. So for now the run is refused
+  with exit code 2: `--without leaves fern with no contacts`. The organizer can leave that server out
+  too, or edit its line. To allow the run, rule 11 would need an exception.
 
 ## What must always hold
 1. A server claims to be in the core only when everyone it can reach can also reach it, and says
@@ -22,14 +26,17 @@ None.
     or how an accent was typed, in any mix. Proposals and fallbacks are both baselines. The exception is
     the Greek iota subscript: `ᾴ` and `αί` are accepted together, though a chain of such changes links
     them.
-11. A server whose line has a contact list is never taken to know nobody.
+11. A server whose line has a contact list is never taken to know nobody, even with `--without`.
 12. After a runoff, no baseline that a member proposed can be run by more members than the choice,
     counting each member once. A server can run just its proposal and its fallbacks.
-13. The report lists a server as unable to run the choice exactly when its line doesn't name that
-    baseline as its proposal or a fallback.
+13. The report lists a server in the run as unable to run the choice exactly when its line doesn't name
+    that baseline as its proposal or a fallback.
 14. A server learns another's fallbacks only from its first-round vote. With the same options, a run
     has the same times and counts of messages as it has with its fallbacks removed.
 15. No accepted roster has a comma in a name, a proposal or a fallback.
+16. A server that's left out has no say in the choice, and no message goes to it or comes from it.
+17. With `--without`, the trace and the report are those of a roster that never mentioned the servers
+    that are left out, but for the `Left out:` line. Rules 1 to 6 are about the servers that remain.
 
 ## Other rules
 - Among proposals that equally many members can run, the runoff goes to the one that more proposed, and
@@ -49,6 +56,12 @@ None.
 - A roster gets one complaint. A bad or repeated line comes first, then a name's second spelling, then
   a baseline's, in reading order, and then a contact that has no line. Within a line, a wrong shape comes
   before a comma, and a comma before a repeated name.
+- `--without` is checked after the whole roster, and before the cores. The first name that has no line
+  comes first, then leaving no servers, and then the first server in the roster that's left with no
+  contacts.
+- A server that lists itself still has that contact when all its others are left out, so it's then a
+  core by itself, as it is when its line names only itself.
+- `--without` takes the next argument as one name, even if it starts with a dash or has a comma.
 - Any of Unicode's spaces separates words, including a no-break space.
 - A line of the roster ends at LF or CR LF. Any other line break in the middle of a line, such as a CR
   by itself, is rejected, even in a comment.
