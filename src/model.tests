@@ -114,3 +114,23 @@ pub fn winner(listings: [Listing]) -> Text {
 pub fn without_fallbacks(listings: [Listing]) -> List<Listing> {
   listings.map(listing => Listing { ..listing, fallbacks: [] })
 }
+
+// Some of the servers' names, in any order and perhaps repeated.
+pub type Picks = List<Pick> where it.size <= 3
+
+pub fn picked_names(listings: [Listing], picks: [Pick]) -> List<Text> {
+  picks.map(pick => listings[pick % listings.size].name)
+}
+
+// What an organizer would do by hand: delete these servers' lines, and their names from the rest.
+pub fn never_mentioning(listings: [Listing], left_out: [Text]) -> List<Listing> {
+  remaining = listings.filter(listing => not left_out.has(listing.name))
+  remaining.map(listing => {
+    known = listing.contacts.map(id => listings[id].name).filter(name => not left_out.has(name))
+    contacts = known.map(name => {
+      Id(remaining.find_where(other => other.name == name) else panic("it remains"))
+    })
+
+    Listing { ..listing, contacts }
+  })
+}

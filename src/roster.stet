@@ -335,6 +335,43 @@ fn Entry.resolve(self, ids: Map<Text, Id>) -> Listing {
   Listing { name: @name, proposal: @proposal, fallbacks: @fallbacks, contacts }
 }
 
+// Why some servers can't be left out.
+pub type Refusal = unknown_name(Text) | nobody_left
+
+pub fn Refusal.message(self) -> Text {
+  match self {
+    :unknown_name(name) => "--without: {name} has no line of its own"
+    :nobody_left => "--without leaves no servers"
+  }
+}
+
+// The roster as it would be if it had never mentioned these servers. The rest get new ids, in the
+// same order, so that a seed gives the same run as it would for that roster.
+pub fn Roster.without(self, names: [Text]) -> Roster {
+  listed = Set.of(@listings.map(listing => listing.name))
+  if names.first_where(name => not listed.has(name)) is some(name) {
+    fail Refusal.unknown_name(name)
+  }
+
+  left_out = Set.of(names)
+  var remaining = List<Listing>(), new_ids = List<Id?>()
+  for listing in @listings {
+    if left_out.has(listing.name) {
+      new_ids.push(none)
+    } else {
+      new_ids.push(remaining.size)
+      remaining.push(listing)
+    }
+  }
+
+  if remaining.is_empty() { fail Refusal.nobody_left }
+  for edit listing in remaining {
+    listing.contacts = listing.contacts.filter_map(contact => new_ids[contact])
+  }
+
+  Roster { listings: remaining }
+}
+
 // The servers that can't run this baseline, in the roster's order.
 pub fn Roster.unable_to_run(self, baseline: Baseline) -> List<Id> {
   claim result

@@ -290,3 +290,42 @@ test "a zero-width space can't split a majority" {
   expect complaint("a proposes y knows b\nb proposes y\u{200b} knows c\nc proposes x knows a")
     == "line 2: y\u{200b} looks like a word on line 1, but its characters differ"
 }
+
+test "leaving servers out gives the roster that never mentioned them" (
+  sketches: model.Sketches,
+  picks: model.Picks,
+) {
+  listings = model.listings_of(sketches)
+  names = model.picked_names(listings, picks)
+  roster = model.roster_of(listings)
+  remaining = model.never_mentioning(listings, names)
+  if remaining.is_empty() {
+    expect roster.without(names) fails :nobody_left
+  } else {
+    expect roster.without(names).listings == remaining
+  }
+}
+
+test "the contacts that remain keep their order and their repeats" {
+  roster =
+    Roster.parse("a proposes w\nb proposes x or y knows d a c a d\nc proposes y\nd proposes z")
+  expect roster.without(["a"]).listings
+    == Roster.parse("b proposes x or y knows d c d\nc proposes y\nd proposes z").listings
+}
+
+fn refusal(names: List<Text>) -> Text {
+  roster = Roster.parse("a proposes x knows b é\nb proposes x knows a\né proposes x knows a b")
+  _ = roster.without(names) catch refused { return refused.message() }
+  "accepted"
+}
+
+test refusal {
+  []                   => "accepted"
+  ["é", "é", "é"]      => "accepted"
+  ["A"]                => "--without: A has no line of its own"
+  ["e\u{301}"]         => "--without: e\u{301} has no line of its own"
+  ["x"]                => "--without: x has no line of its own"
+  ["b", "z", "y"]      => "--without: z has no line of its own"
+  ["a", "b", "é", "z"] => "--without: z has no line of its own"
+  ["é", "a", "b", "a"] => "--without leaves no servers"
+}
