@@ -134,3 +134,12 @@ pub fn never_mentioning(listings: [Listing], left_out: [Text]) -> List<Listing> 
     Listing { ..listing, contacts }
   })
 }
+
+// The first server that remains and has a contact list, though none of its contacts remains.
+pub fn first_stranded(listings: [Listing], left_out: [Text]) -> Text? {
+  listings.first_where(
+    listing => not left_out.has(listing.name)
+      and listing.contacts.size > 0
+      and listing.contacts.all(id => left_out.has(listings[id].name))
+  )?.name
+}

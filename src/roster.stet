@@ -336,12 +336,13 @@ fn Entry.resolve(self, ids: Map<Text, Id>) -> Listing {
 }
 
 // Why some servers can't be left out.
-pub type Refusal = unknown_name(Text) | nobody_left
+pub type Refusal = unknown_name(Text) | nobody_left | no_contacts_left(Text)
 
 pub fn Refusal.message(self) -> Text {
   match self {
     :unknown_name(name) => "--without: {name} has no line of its own"
     :nobody_left => "--without leaves no servers"
+    :no_contacts_left(name) => "--without leaves {name} with no contacts"
   }
 }
 
@@ -366,7 +367,14 @@ pub fn Roster.without(self, names: [Text]) -> Roster {
 
   if remaining.is_empty() { fail Refusal.nobody_left }
   for edit listing in remaining {
-    listing.contacts = listing.contacts.filter_map(contact => new_ids[contact])
+    contacts = listing.contacts.filter_map(contact => new_ids[contact])
+
+    // Taken to know nobody, it would be a core by itself, and might choose for everyone.
+    if contacts.is_empty() and not listing.contacts.is_empty() {
+      fail Refusal.no_contacts_left(listing.name)
+    }
+
+    listing.contacts = contacts
   }
 
   Roster { listings: remaining }

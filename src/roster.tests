@@ -301,6 +301,8 @@ test "leaving servers out gives the roster that never mentioned them" (
   remaining = model.never_mentioning(listings, names)
   if remaining.is_empty() {
     expect roster.without(names) fails :nobody_left
+  } else if model.first_stranded(listings, names) is some(name) {
+    expect roster.without(names) fails Refusal.no_contacts_left(name)
   } else {
     expect roster.without(names).listings == remaining
   }
@@ -327,5 +329,15 @@ test refusal {
   ["x"]                => "--without: x has no line of its own"
   ["b", "z", "y"]      => "--without: z has no line of its own"
   ["a", "b", "é", "z"] => "--without: z has no line of its own"
+  ["é", "b"]           => "--without leaves a with no contacts"
+  ["a"]                => "--without leaves b with no contacts"
+  ["a", "z"]           => "--without: z has no line of its own"
   ["é", "a", "b", "a"] => "--without leaves no servers"
+}
+
+test "a server may know nobody, or only itself, but may not lose its whole contact list" {
+  roster = Roster.parse("a proposes x\nb proposes x knows a b\nc proposes x knows a a")
+  expect roster.without(["a"]) fails :no_contacts_left("c")
+  expect roster.without(["a", "c"]).listings == Roster.parse("b proposes x knows b").listings
+  expect roster.without(["b", "c"]).listings == Roster.parse("a proposes x").listings
 }
