@@ -14,14 +14,17 @@ import ./simulation { Conditions }
 // Simulates servers that find their core and let it choose a baseline. The roster has a line for
 // each server: NAME proposes BASELINE [or BASELINE]... [knows NAME...]
 data Options {
-  file: cli.File?,         // the roster, which is read from standard input if there's no FILE
-  seed: u64 = 1,           // the same seed repeats a run exactly
-  max_delay: Delay = 100,  // the longest that a message takes, in milliseconds
-  restarts: u32 = 3,       // how many times a random server goes down and comes back
-  trace: Bool,             // print each message and restart as it happens
+  file: cli.File?,             // the roster, which is read from standard input if there's no FILE
+  seed: u64 = 1,               // the same seed repeats a run exactly
+  max_delay: Delay = 100,      // the longest that a message takes, in milliseconds
+  restarts: u32 = 3,           // how many times a random server goes down and comes back
+  trace: Bool,                 // print each message and restart as it happens
+  without: List<cli.AnyText>,  // leave this server out of the run, and repeat to leave out more
 }
 
-Options is cli.Cli { file as "FILE", max_delay as "--max-delay MS" }
+Options is cli.Cli {
+  file as "FILE", max_delay as "--max-delay MS", without as "--without NAME"
+}
 
 table Exit       | code: u8 {
   separate_cores | 1
@@ -42,6 +45,13 @@ fn read_roster(file: cli.File?) -> Roster {
   }
 }
 
+fn leave_out(take roster: Roster, names: [Text]) -> Roster {
+  if names.is_empty() { return roster }
+  roster.without(names) catch refusal {
+    fail Failure { exit: :bad_input, message: refusal.message() }
+  }
+}
+
 fn admit(roster: Roster) -> Community {
   claim if succeeds { result.roster == roster }
   claim if Community.of(roster) fails SeparateCores { cores } {
@@ -55,7 +65,10 @@ fn admit(roster: Roster) -> Community {
 }
 
 fn run(options: Options) {
-  community = admit(read_roster(options.file))
+  whole = read_roster(options.file)
+  names = options.without.map(name => name.text())
+  left_out = whole.names_among(names)
+  community = admit(leave_out(whole, names))
   conditions = Conditions {
     seed: options.seed,
     max_delay: options.max_delay,
@@ -69,7 +82,7 @@ fn run(options: Options) {
   })
 
   if options.trace { Console.print("") }
-  io.with_stdout(write => write(report.outcome_text(community, outcome))) catch e {
+  io.with_stdout(write => write(report.outcome_text(community, outcome, left_out))) catch e {
     fail Failure { exit: :lost_output, message: "the output is incomplete: {e}" }
   }
 }

@@ -95,7 +95,7 @@ test "it reports the run that its options ask for" (seed: u64, max_delay: Delay,
   outcome = simulation.run(community, Conditions { seed, max_delay, restarts }, (_, _) => {})
   with_tool(() => {
     expect run_command("--seed {seed} --max-delay {max_delay} --restarts {restarts}", input: trio)
-      == CommandResult { stdout: report.outcome_text(community, outcome) }
+      == CommandResult { stdout: report.outcome_text(community, outcome, []) }
   })
 }
 
@@ -461,6 +461,234 @@ test "fallbacks outside the core have no say, but are reported" with scenarios {
     """
   with_tool(() => {
     expect run_command("--restarts 0 --max-delay 1", input: input) == CommandResult { stdout }
+  })
+}
+
+test "a server that's left out has no vote" with scenarios {
+  input = """
+    alder proposes forge-47 knows birch cedar
+    birch proposes forge-47 knows cedar
+    cedar proposes quilt-23 knows birch dogwood
+    dogwood proposes quilt-23 knows alder
+    """
+  stdout = """
+    alder is in the core
+      found cedar, dogwood
+      chose quilt-23 at 6 ms, on 2 of 3 votes in the first round
+
+    cedar is in the core
+      found alder, dogwood
+      chose quilt-23 at 6 ms, on 2 of 3 votes in the first round
+
+    dogwood is in the core
+      found alder, cedar
+      chose quilt-23 at 6 ms, on 2 of 3 votes in the first round
+
+    Messages: 42 sent, 0 lost to a server that was down
+    Left out: birch
+    Core: alder, cedar, dogwood
+    Proposals in the core: quilt-23 (2), forge-47 (1)
+    Choice: quilt-23
+
+    """
+  with_tool(() => {
+    write_file("roster.txt", input)
+    expect run_command("roster.txt --without birch --restarts 0 --max-delay 1")
+      == CommandResult { stdout }
+  })
+}
+
+test "leaving out the whole core lets another be found" with scenarios {
+  input = """
+    alder proposes quilt-23 knows birch oak
+    birch proposes quilt-23 knows cedar
+    cedar proposes forge-47 knows oak alder oak
+    oak proposes forge-36
+    fern proposes forge-36 knows oak cedar
+    """
+  stdout = """
+    alder is in the core
+      found birch, cedar
+      chose quilt-23 at 6 ms, on 2 of 3 votes in the first round
+
+    birch is in the core
+      found alder, cedar
+      chose quilt-23 at 6 ms, on 2 of 3 votes in the first round
+
+    cedar is in the core
+      found alder, birch
+      chose quilt-23 at 6 ms, on 2 of 3 votes in the first round
+
+    fern is outside the core: it reaches alder, which can't reach it
+      found alder, birch, cedar
+      chose quilt-23 at 8 ms, as told by cedar
+
+    Messages: 54 sent, 0 lost to a server that was down
+    Left out: oak
+    Core: alder, birch, cedar
+    Proposals in the core: quilt-23 (2), forge-47 (1)
+    Choice: quilt-23
+
+    """
+  with_tool(() => {
+    expect run_command("--without oak --restarts 0 --max-delay 1", input: input)
+      == CommandResult { stdout }
+  })
+}
+
+test "the report names those left out once each, in the roster's order, and ignores their fallbacks"
+    with scenarios {
+  input = """
+    alder proposes forge-47 knows birch cedar
+    birch proposes forge-47 or quilt-23 knows alder
+    cedar proposes fabric-15 knows alder
+    fern proposes neo-21 or forge-47 knows cedar
+    gorse proposes forge-47 knows fern alder
+    """
+  stdout = """
+    alder is in the core
+      found cedar
+      chose fabric-15 at 6 ms, on 2 of 2 votes in the runoff
+
+    cedar is in the core
+      found alder
+      chose fabric-15 at 6 ms, on 2 of 2 votes in the runoff
+
+    gorse is outside the core: it reaches alder, which can't reach it
+      found alder, cedar
+      chose fabric-15 at 8 ms, as told by alder
+
+    Messages: 29 sent, 0 lost to a server that was down
+    Left out: birch, fern
+    Core: alder, cedar
+    Proposals in the core: fabric-15 (1), forge-47 (1)
+    Choice: fabric-15
+
+    """
+  with_tool(() => {
+    expect run_command(
+      "--without fern --without birch --without fern --restarts 0 --max-delay 1",
+      input: input,
+    ) == CommandResult { stdout }
+  })
+}
+
+test "a server that's left out is never restarted, nor listed as unable to run the choice"
+    with scenarios {
+  input = """
+    alder proposes forge-47 or neo-21 knows birch cedar
+    birch proposes forge-47 or paper-1 knows cedar
+    cedar proposes quilt-23 or neo-21 knows dogwood
+    dogwood proposes fabric-15 or quilt-23 knows elm
+    elm proposes forge-47 or quilt-23 knows alder birch
+    fern proposes neo-21 knows birch elm
+    """
+  stdout = """
+    alder is in the core
+      found cedar, dogwood, elm
+      chose quilt-23 at 2447 ms, on 3 of 4 votes in the runoff
+
+    cedar is in the core
+      found alder, dogwood, elm
+      chose quilt-23 at 2474 ms, on 3 of 4 votes in the runoff
+
+    dogwood is in the core
+      found alder, cedar, elm
+      chose quilt-23 at 2434 ms, on 3 of 4 votes in the runoff
+      restarted 3 times
+
+    elm is in the core
+      found alder, cedar, dogwood
+      chose quilt-23 at 2429 ms, on 3 of 4 votes in the runoff
+      restarted 2 times
+
+    fern is outside the core: it reaches alder, which can't reach it
+      found alder, cedar, dogwood, elm
+      chose quilt-23 at 2632 ms, as told by elm
+      restarted 1 time
+
+    Messages: 221 sent, 23 lost to a server that was down
+    Left out: birch
+    Core: alder, cedar, dogwood, elm
+    Proposals in the core: forge-47 (2), fabric-15 (1), quilt-23 (1)
+    Can run in the core: quilt-23 (3), forge-47 (2), neo-21 (2, not proposed), fabric-15 (1)
+    Can't run the choice: alder, fern
+    Choice: quilt-23
+
+    """
+  with_tool(() => {
+    expect run_command("--without birch --seed 7 --restarts 6", input: input)
+      == CommandResult { stdout }
+  })
+}
+
+test "the trace never mentions a server that's left out" with scenarios {
+  input = """
+    alder proposes forge-47 knows birch cedar
+    birch proposes quilt-23 knows alder
+    cedar proposes forge-47 knows birch alder
+    """
+  stdout = """
+         1 ms  alder -> cedar: who do you know?
+         1 ms  cedar -> alder: who do you know?
+         2 ms  cedar -> alder: I know alder
+         2 ms  alder -> cedar: I know cedar
+         3 ms  alder -> cedar: what's your vote in the first round?
+         3 ms  cedar -> alder: what's your vote in the first round?
+         4 ms  alder -> cedar: what's your vote in the first round?
+         4 ms  cedar -> alder: what's your vote in the first round?
+         4 ms  cedar -> alder: I vote for forge-47 in the first round
+         4 ms  alder -> cedar: I vote for forge-47 in the first round
+         5 ms  cedar -> alder: I vote for forge-47 in the first round
+         5 ms  alder -> cedar: I vote for forge-47 in the first round
+
+    alder is in the core
+      found cedar
+      chose forge-47 at 4 ms, on 2 of 2 votes in the first round
+
+    cedar is in the core
+      found alder
+      chose forge-47 at 4 ms, on 2 of 2 votes in the first round
+
+    Messages: 12 sent, 0 lost to a server that was down
+    Left out: birch
+    Core: alder, cedar
+    Proposals in the core: forge-47 (2)
+    Choice: forge-47
+
+    """
+  with_tool(() => {
+    expect run_command("--without birch --restarts 0 --max-delay 1 --trace", input: input)
+      == CommandResult { stdout }
+  })
+}
+
+test "a name that has no line is refused, and so is leaving out every server" with scenarios {
+  input = """
+    alder proposes forge-47 knows birch cedar
+    birch proposes quilt-23 knows alder
+    cedar proposes forge-47 knows alder
+    """
+  with_tool(() => {
+    expect run_command("--without birch --without Cedar --without oak", input: input)
+      == bad_input("--without: Cedar has no line of its own")
+    expect run_command("--without cedar --without alder --without birch", input: input)
+      == bad_input("--without leaves no servers")
+  })
+}
+
+test "a mistake is reported first, even on the line of a server that's left out" with scenarios {
+  input = """
+    # our servers
+    alder proposes forge-47 knows birch cedar
+    birch proposes Forge-47 knows alder
+    cedar proposes forge-47 knows alder
+    """
+  with_tool(() => {
+    expect run_command("--without oak --without birch", input: input)
+      == bad_input("line 3: Forge-47 looks like a word on line 2, but its characters differ")
+    expect run_command("--without b", input: "a proposes x\nb proposes x knows c")
+      == bad_input("line 2: the contact c has no line of its own")
   })
 }
 

@@ -23,12 +23,13 @@ pub fn rejection_text(roster: Roster, cores: [List<Id>]) -> Text {
 }
 
 // A paragraph for each server, and then the result.
-pub fn outcome_text(community: Community, outcome: Outcome) -> Text {
+pub fn outcome_text(community: Community, outcome: Outcome, left_out: [Text]) -> Text {
   var text = ""
   for id, finding in outcome.findings { text.add(finding_text(community.roster, id, finding)) }
   text.add(
     "Messages: {outcome.messages_sent} sent, {outcome.messages_lost} lost to a server that was down\n"
   )
+  if not left_out.is_empty() { text.add("Left out: {left_out.join(", ")}\n") }
   text.add("Core: {community.roster.names(community.core)}\n")
   text.add("Proposals in the core: {proposals_text(community)}\n")
   choice = outcome.findings[0].decision.baseline

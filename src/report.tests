@@ -91,7 +91,7 @@ test "every line of the report is as the model says" (
   lines += expected_fallback_lines(listings)
   lines.push("Choice: {model.winner(listings)}")
 
-  expect outcome_text(community, outcome) == lines.join("\n") + "\n"
+  expect outcome_text(community, outcome, []) == lines.join("\n") + "\n"
 }
 
 fn traced(happening: Happening) -> Text {

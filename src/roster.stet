@@ -380,6 +380,12 @@ pub fn Roster.without(self, names: [Text]) -> Roster {
   Roster { listings: remaining }
 }
 
+// Each of these names that's a server's, once, and in the roster's order.
+pub fn Roster.names_among(self, names: [Text]) -> List<Text> {
+  wanted = Set.of(names)
+  @listings.filter(listing => wanted.has(listing.name)).map(listing => listing.name)
+}
+
 // The servers that can't run this baseline, in the roster's order.
 pub fn Roster.unable_to_run(self, baseline: Baseline) -> List<Id> {
   claim result

@@ -37,4 +37,5 @@ fi
 
 expect_exit 0 "$PROGRAM" --help
 expect_text out usage
+expect_text out '--without NAME'
 expect_text out 'NAME proposes BASELINE [or BASELINE]... [knows NAME...]'
