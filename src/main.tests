@@ -692,6 +692,68 @@ test "a mistake is reported first, even on the line of a server that's left out"
   })
 }
 
+test "leaving out a server's only contact can't make it the whole core" with scenarios {
+  input = "a proposes x knows d\nb proposes y knows c\nc proposes y knows a b\nd proposes y knows b"
+  with_tool(() => {
+    expect run_command("--without d", input: input)
+      == bad_input("--without leaves a with no contacts")
+    expect run_command("--without d --without a", input: input).stdout
+      .ends_with("Left out: a, d\nCore: b, c\nProposals in the core: y (2)\nChoice: y\n")
+  })
+}
+
+test "leaving a server out can join two cores, or split one" with scenarios {
+  joined = pair + "c proposes y\nd proposes y knows c a"
+  split = "a proposes x knows b hub\nb proposes x knows a\nhub proposes x knows a c\n"
+    + "c proposes y knows d hub\nd proposes y knows c"
+  with_tool(() => {
+    expect run_command("", input: joined).exit_code == 1
+    expect run_command("--without c", input: joined).stdout.contains("\nCore: a, b\n")
+    expect run_command("", input: split).exit_code == 0
+    expect run_command("--without hub", input: split) == CommandResult {
+      exit_code: 1,
+      stderr: "strangers: the contact lists produce 2 separate cores: \{a, b} and \{c, d}\n",
+    }
+  })
+}
+
+test "--without takes the next argument as one name" with scenarios {
+  input = pair + "-north proposes y knows a"
+  with_tool(() => {
+    expect run_command("--without -north", input: input).stdout.contains("\nLeft out: -north\n")
+    expect run_command("--without a,b", input: input)
+      == bad_input("--without: a,b has no line of its own")
+  })
+}
+
+test "a run without some servers is that of a roster that never mentioned them" (
+  sketches: model.Sketches,
+  ring: model.Pick,
+  picks: model.Picks,
+  seed: u64,
+) with scenarios {
+  listings = model.listings_with_one_core(sketches, ring)
+  names = model.picked_names(listings, picks)
+  remaining = model.never_mentioning(listings, names)
+  left_out = listings.map(listing => listing.name).filter(name => names.has(name))
+  options = "--trace --max-delay 20 --seed {seed}"
+  without = names.map(name => " --without {name}").join("")
+  with_tool(() => {
+    ran = run_command("{options}{without}", input: model.text_of(listings))
+    if remaining.is_empty() {
+      expect ran == bad_input("--without leaves no servers")
+    } else if model.first_stranded(listings, names) is some(name) {
+      expect ran == bad_input("--without leaves {name} with no contacts")
+    } else {
+      edited = run_command(options, input: model.text_of(remaining))
+      line = if names.is_empty() { "" } else { "Left out: {left_out.join(", ")}\n" }
+      stdout = edited.stdout.replace("\nCore: ", "\n{line}Core: ")
+      expect ran == CommandResult { ..edited, stdout }
+      for name in names { expect not ran.stdout.replace(line, "").contains(name) }
+    }
+  })
+}
+
 test "an option that's out of range exits with 2" with scenarios {
   with_tool(() => {
     expect run_command("pair --max-delay 0")

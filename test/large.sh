@@ -47,6 +47,12 @@ awk 'BEGIN {
 expect_count 1 ' is in the core$'
 expect_count 50001 '^  chose own '
 
+# 20,000 of those are left out, in the reverse of the roster's order.
+awk 'BEGIN { for (i = 20499; i >= 500; i--) print "--without=s" i }' > closed
+"$PROGRAM" star $(cat closed) > out
+expect_count 30001 '^  chose own '
+expect_count 1 '^Left out: s500, s501, .*, s20499$'
+
 # 20,000 servers know nobody, and the rejection names every one.
 awk 'BEGIN { for (i = 0; i < 20000; i++) print "s" i, "proposes own" }' > loners
 code=0
