@@ -65,6 +65,13 @@ fn admit(roster: Roster) -> Community {
 }
 
 fn run(options: Options) {
+  // No server that's left out is in the run, where it could vote, send or receive.
+  claim before simulation.run(simulated, _, _) {
+    every listing in simulated.roster.listings {
+      every name in options.without { listing.name != name.text() }
+    }
+  }
+
   whole = read_roster(options.file)
   names = options.without.map(name => name.text())
   left_out = whole.names_among(names)

@@ -346,42 +346,129 @@ pub fn Refusal.message(self) -> Text {
   }
 }
 
+spec fn Roster.contact_names(self, listing: Listing) -> [Text] {
+  listing.contacts.map(id => if id < @listings.size { @listings[id].name } else { "" })
+}
+
+spec fn Roster.contacts_without(self, listing: Listing, names: [Text]) -> [Text] {
+  @contact_names(listing).filter(name => not names.has(name))
+}
+
 // The roster as it would be if it had never mentioned these servers. The rest get new ids, in the
 // same order, so that a seed gives the same run as it would for that roster.
 pub fn Roster.without(self, names: [Text]) -> Roster {
+  spec kept = @listings.filter(listing => not names.has(listing.name))
+  spec are_listed = every name in names {
+    any listing in @listings { listing.name == name }
+  }
+
+  spec keep_a_contact = every listing in kept {
+    listing.contacts.is_empty() or @contacts_without(listing, names).size > 0
+  }
+
+  claim succeeds == (are_listed and kept.size > 0 and keep_a_contact)
+
+  // The others keep their order, their baselines and the contacts that remain.
+  claim if succeeds {
+    result.listings.size == kept.size and every id, listing in result.listings {
+      listing.name == kept[id].name
+        and listing.proposal == kept[id].proposal
+        and listing.fallbacks == kept[id].fallbacks
+        and result.contact_names(listing) == @contacts_without(kept[id], names)
+    }
+  }
+
+  // A server that's left out has no id, so it can't vote, send or be sent to.
+  claim if succeeds {
+    every listing in result.listings { not names.has(listing.name) }
+  }
+
+  // A server that had a contact list is never taken to know nobody.
+  claim if succeeds {
+    every id, listing in result.listings {
+      listing.contacts.is_empty() == kept[id].contacts.is_empty()
+    }
+  }
+
   listed = Set.of(@listings.map(listing => listing.name))
   if names.first_where(name => not listed.has(name)) is some(name) {
     fail Refusal.unknown_name(name)
   }
 
   left_out = Set.of(names)
-  var remaining = List<Listing>(), new_ids = List<Id?>()
-  for listing in @listings {
-    if left_out.has(listing.name) {
-      new_ids.push(none)
-    } else {
-      new_ids.push(remaining.size)
-      remaining.push(listing)
-    }
-  }
-
+  remaining = @listings.filter(listing => not left_out.has(listing.name))
   if remaining.is_empty() { fail Refusal.nobody_left }
-  for edit listing in remaining {
-    contacts = listing.contacts.filter_map(contact => new_ids[contact])
-
-    // Taken to know nobody, it would be a core by itself, and might choose for everyone.
-    if contacts.is_empty() and not listing.contacts.is_empty() {
-      fail Refusal.no_contacts_left(listing.name)
-    }
-
-    listing.contacts = contacts
+  new_ids = ids_by_name(remaining)
+  prove remaining == kept
+  prove every listing in @listings { new_ids.has(listing.name) == not names.has(listing.name) }
+  prove every listing in remaining {
+    @contact_names(listing).filter(name => new_ids.has(name)) == @contacts_without(listing, names)
+  } by {
+    filter_same(@contact_names(listing), name => new_ids.has(name), name => not names.has(name))
   }
 
-  Roster { listings: remaining }
+  listings = remaining.map(listing => @renumber(listing, new_ids))
+
+  // No word is new, so there's still no comma and no second spelling.
+  prove every listing in listings {
+    any was in @listings {
+      was.name == listing.name and was.baselines() == listing.baselines()
+    }
+  }
+
+  roster = Roster { listings }
+  prove every id, listing in roster.listings { listing.name == remaining[id].name }
+  prove every id, listing in roster.listings {
+    roster.contact_names(listing) == @contacts_without(remaining[id], names)
+  } by {
+    spec known = @contact_names(remaining[id]).filter(name => new_ids.has(name))
+    prove known == @contacts_without(remaining[id], names)
+    prove listing.contacts.size == known.size
+    prove every at, contact in listing.contacts { new_ids.get(known[at]) == contact }
+    prove every at, contact in listing.contacts {
+      contact < remaining.size and roster.listings[contact].name == known[at]
+    }
+
+    prove roster.contact_names(listing) == known
+  }
+
+  roster
+}
+
+fn ids_by_name(listings: [Listing]) -> Map<Text, Id> {
+  claim every listing in listings { result.has(listing.name) }
+  claim every name, id in result { id < listings.size and listings[id].name == name }
+
+  var ids = Map<Text, Id>()
+  for id, listing in listings { ids[listing.name] = id }
+  ids
+}
+
+// The listing with just the contacts that have a new id.
+fn Roster.renumber(self, listing: Listing, new_ids: Map<Text, Id>) -> Listing {
+  proved require every id in listing.contacts { id < @listings.size }
+  spec known = @contact_names(listing).filter(name => new_ids.has(name))
+  claim succeeds == (listing.contacts.is_empty() or known.size > 0)
+  claim if succeeds {
+    result == Listing { ..listing, contacts: result.contacts }
+      and result.contacts.size == known.size
+      and every at, contact in result.contacts { new_ids.get(known[at]) == contact }
+  }
+
+  contacts = listing.contacts.filter_map(id => new_ids.get(@name(id)))
+
+  // Taken to know nobody, it would be a core by itself, and might choose for everyone.
+  if contacts.is_empty() and not listing.contacts.is_empty() {
+    fail Refusal.no_contacts_left(listing.name)
+  }
+
+  Listing { ..listing, contacts }
 }
 
 // Each of these names that's a server's, once, and in the roster's order.
 pub fn Roster.names_among(self, names: [Text]) -> List<Text> {
+  claim result == @listings.map(listing => listing.name).filter(name => names.has(name))
+
   wanted = Set.of(names)
   @listings.filter(listing => wanted.has(listing.name)).map(listing => listing.name)
 }
