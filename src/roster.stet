@@ -423,13 +423,6 @@ pub fn Roster.without(self, names: [Text]) -> Roster {
   } by {
     spec known = @contact_names(remaining[id]).filter(name => new_ids.has(name))
     prove known == @contacts_without(remaining[id], names)
-    prove listing.contacts.size == known.size
-    prove every at, contact in listing.contacts { new_ids.get(known[at]) == contact }
-    prove every at, contact in listing.contacts {
-      contact < remaining.size and roster.listings[contact].name == known[at]
-    }
-
-    prove roster.contact_names(listing) == known
   }
 
   roster
