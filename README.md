@@ -11,6 +11,7 @@ and the rest hear the result. Meanwhile the simulator delays messages and restar
     tmp/main examples/modders.txt
     tmp/main examples/split-vote.txt --seed 7 --restarts 10 --trace
     tmp/main examples/fallbacks.txt
+    tmp/main examples/modders.txt --without dogwood
     tmp/main examples/two-cores.txt
 
 The first prints a paragraph for each server, and then the result:
@@ -68,6 +69,7 @@ though a chain of retypings and changes of case leads from one to the other.
 | `--max-delay MS` | Each message takes from 1 ms to this long, which can be up to a day | 100 |
 | `--restarts N` | How many times a random server goes down and comes back | 3 |
 | `--trace` | Also prints each message as it arrives, and each restart | off |
+| `--without NAME` | Leaves this server out of the run, and may be given several times | none |
 
 Restarts come one after another from the start. So in a long run the default three are over before the
 vote, and it takes a larger `--restarts` to reach it. On a ring of 20, three restarts reached the vote
@@ -107,6 +109,29 @@ baseline. All five can run neo-21, but only fern proposed it, and fern is outsid
 just a hint for next time. The second lists every server that can't run the choice, in the core or not,
 or else says `no server`. Those servers still choose it.
 
+## Leaving out a server that has closed
+With `--without NAME`, that server takes no part, and the others drop it from their contact lists. The
+core is found among those that remain, so it may move, or split into separate cores. The trace and the
+report are those of a roster that never mentioned the server, but for one line, which names those left
+out in the roster's order. For examples/modders.txt with `--without heather --without dogwood`:
+
+    Left out: dogwood, heather
+    Core: alder, birch, cedar
+    Proposals in the core: forge-47 (2), fabric-15 (1)
+    Choice: forge-47
+
+The whole roster is read first, so a mistake is refused even on the line of a server that's left out.
+Then each NAME has to be spelled just as its server is, and some server has to remain.
+
+A server that remains also has to keep at least one of its contacts, if it has any. Otherwise it would
+be a core by itself, and might choose for everyone. In that roster alder knows only birch, so
+`--without birch` is refused, with exit code 2:
+
+    strangers: --without leaves alder with no contacts
+
+Leave that server out too, or edit its line: give it another contact, or take out its `knows` if it
+really knows nobody.
+
 ## What each server does
 1. **Discover** (src/discovery.stet). It asks everyone it hears of for their contacts. When all have
    answered, it's in the core if they can all reach it.
@@ -127,6 +152,12 @@ blank or a comment, with just the name, the proposal, the fallbacks and the cont
 server knows nobody only if its line has no contact list. No two servers have the same name, no name or
 baseline has a comma, and no two names, or two baselines, differ only by case. The proof takes lines,
 words and case as the library defines them.
+
+**Leaving servers out.** No server that `--without` names is in the roster that's simulated, and every
+message is between two servers of that roster. The others keep their order, their proposals, their
+fallbacks and just the contacts that remain, and none that had a contact list is left knowing nobody.
+Leaving servers out is refused exactly when a name has no line, no server would remain, or one that
+remains would lose all its contacts. What follows is about the servers that remain.
 
 **Separate cores.** A roster that has been read is accepted if it has one core, and rejected if it has
 several. None has no core, and the check always ends. The rejection's text names every member of
@@ -172,6 +203,8 @@ The proofs about a run stop at its findings, before they're put into words.
 - That a roster means what it looks like: any kind of space separates words, an odd line break hides no
   server, and no mix of invisible characters, accents and case makes two names or two baselines of
   one. It's proved that no two reduce to the same plain form, but that form is only tested.
+- That a run with `--without` prints just what a roster that never mentioned those servers would, plus
+  the `Left out:` line, and that a refusal gets the right complaint.
 - That fallbacks change no time and no count of messages.
 - That the network delivers just the messages that were sent, once each. It's proved that what it
   delivers is true.

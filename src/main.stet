@@ -19,7 +19,7 @@ data Options {
   max_delay: Delay = 100,      // the longest that a message takes, in milliseconds
   restarts: u32 = 3,           // how many times a random server goes down and comes back
   trace: Bool,                 // print each message and restart as it happens
-  without: List<cli.AnyText>,  // leave this server out of the run, and repeat to leave out more
+  without: List<cli.AnyText>,  // leave this server out of the run
 }
 
 Options is cli.Cli {

@@ -717,6 +717,22 @@ test "leaving a server out can join two cores, or split one" with scenarios {
   })
 }
 
+test "the README's examples of --without are as it shows" with scenarios {
+  ending = """
+    Left out: dogwood, heather
+    Core: alder, birch, cedar
+    Proposals in the core: forge-47 (2), fabric-15 (1)
+    Choice: forge-47
+
+    """
+  with_tool(() => {
+    write_file("modders", modders)
+    expect run_command("modders --without heather --without dogwood").stdout.ends_with(ending)
+    expect run_command("modders --without birch")
+      == bad_input("--without leaves alder with no contacts")
+  })
+}
+
 test "--without takes the next argument as one name" with scenarios {
   input = pair + "-north proposes y knows a"
   with_tool(() => {

@@ -366,6 +366,7 @@ pub fn Roster.without(self, names: [Text]) -> Roster {
     listing.contacts.is_empty() or @contacts_without(listing, names).size > 0
   }
 
+  // It's refused only for a wrong name, or for leaving no servers, or a server with no contacts.
   claim succeeds == (are_listed and kept.size > 0 and keep_a_contact)
 
   // The others keep their order, their baselines and the contacts that remain.
@@ -417,6 +418,8 @@ pub fn Roster.without(self, names: [Text]) -> Roster {
   }
 
   roster = Roster { listings }
+
+  // Each contact's new id stands for the same name as its old one did.
   prove every id, listing in roster.listings { listing.name == remaining[id].name }
   prove every id, listing in roster.listings {
     roster.contact_names(listing) == @contacts_without(remaining[id], names)
