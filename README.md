@@ -155,13 +155,14 @@ words and case as the library defines them.
 
 **Leaving servers out.** No server that `--without` names is in the roster that's simulated, and every
 message is between two servers of that roster. The others keep their order, their proposals, their
-fallbacks and just the contacts that remain, and none that had a contact list is left knowing nobody.
-Leaving servers out is refused exactly when a name has no line, no server would remain, or one that
-remains would lose all its contacts. What follows is about the servers that remain.
+fallbacks and just the contacts that remain. Leaving servers out is refused exactly when a name has no
+line, no server would remain, or one that remains would lose all its contacts. A server that lists itself
+counts as its own contact, so it can lose all the others, become a core by itself and choose for everyone.
 
-**Separate cores.** A roster that has been read is accepted if it has one core, and rejected if it has
-several. None has no core, and the check always ends. The rejection's text names every member of
-every core. The proof stops at that text, before it's printed.
+What follows is about the servers that remain.
+
+**Separate cores.** Every roster has at least one core. It's accepted if it has just one, and rejected
+if it has several, and that check always ends. The rejection names every member of every core.
 
 **Discovery.**
 - A server says that it's in the core only if everyone it can reach can also reach it. If it says
@@ -176,24 +177,24 @@ every core. The proof stops at that text, before it's printed.
   be run by more members than the choice, counting each member once, and ties are broken as above.
 - A server that decides on a count of votes is in the core, has the core's size right, and has
   counted more than half of it. In the first round it counts no more votes than members proposed that
-  baseline. In either round, it counts another server's vote only when it's handed that vote in a
-  message from that server, with the same fallbacks.
+  baseline.
+- A server counts another's vote and fallbacks only when a message from that server brings them.
 
-**Who is left behind.** For any baseline, the text that lists who can't run it names just the servers that
-have it neither as a proposal nor as a fallback, in the roster's order. That the report prints this text,
-and for the choice, is only tested.
+**Who is left behind.** The list of who can't run a baseline names just the servers that have it neither
+as a proposal nor as a fallback, in the roster's order. That the report gives this list for the chosen
+baseline is only tested.
 
 **Restarts.**
 - No rule of a server and no step of the simulator, not even a crash, takes back or changes a
   decision, or the time that was noted for it.
 - From when a server goes down until it comes back, it holds no discoveries, no votes and no other
-  server's fallbacks, and it sends nothing.
+  server's fallbacks, and it sends nothing. What it sent earlier can still arrive, and show in the trace.
 
 **Keeping at it.** Until a server knows where it stands and has decided, it asks something whenever
 it's prompted to. It answers any question that it's handed, if it knows the answer. A round of votes
 can't be completed without a winner or a runoff.
 
-The proofs about a run stop at its findings, before they're put into words.
+The proofs don't cover printing, and those about a run stop before its findings are put into words.
 
 ## What's only tested
 - That a run ends, with every server decided. It's proved that servers keep asking, but not that the
@@ -201,13 +202,15 @@ The proofs about a run stop at its findings, before they're put into words.
   the parser, while messages are reordered, lost and duplicated and servers restart.
 - That a well-formed roster is read without a complaint, and that a bad one gets the right complaint.
 - That a roster means what it looks like: any kind of space separates words, an odd line break hides no
-  server, and no mix of invisible characters, accents and case makes two names or two baselines of
-  one. It's proved that no two reduce to the same plain form, but that form is only tested.
+  server, and two spellings that differ by invisible characters or how an accent was typed are refused,
+  even if their case differs too. Only the characters that Unicode calls "default ignorable" count as
+  invisible. Others, such as the braille blank (U+2800), can still split a vote, and a byte-order mark
+  from joining two files can stop a `#` from starting a comment. REVIEWS.md lists both as bugs.
 - That a run with `--without` prints just what a roster that never mentioned those servers would, plus
   the `Left out:` line, and that a refusal gets the right complaint.
 - That fallbacks change no time and no count of messages.
-- That the network delivers just the messages that were sent, once each. It's proved that what it
-  delivers is true.
+- That the network delivers just the messages that were sent, once each. It's proved that any
+  contact list, vote or choice that it delivers is correct.
 - The words and numbers of the report, every line of which is compared with the model, and those of
   the trace.
 - That the command passes on its input and options, prints the results, and exits with the right code.
