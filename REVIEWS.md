@@ -68,3 +68,56 @@ README.md or NOTES.md allows each of these, but each could hurt a user.
   program's own output as input, a full disk and a closed pipe.
 - Cores of 1,000 as a ring, a hub and a sparse graph (13 to 21 s, at most 351 MB), 400 who all know each
   other (6 s, 562 MB), 30,000 left out of 200,000 (1.4 s), and 20,000 restarts. They fit README.md's figures.
+
+## 2027-01-08, a second look
+
+One new bug, in how long some rosters take. No new wrong choice, lost data or panic was found. The code
+hasn't changed since the review above, so its two bugs and four questions are still open.
+
+### Bug
+1. **A core with a few contacts each can take five times as long as README.md says, and its work grows
+   with the cube of its size.** Here each server knows the one before it, and up to two later ones:
+
+       awk -v n=2000 'BEGIN { for (i = 0; i < n; i++) {
+         printf "s%d proposes mod%d knows", i, i % 3
+         if (i > 0) printf " s%d", i - 1
+         for (j = 2 * i + 1; j <= 2 * i + 2 && j < n; j++) printf " s%d", j
+         print ""
+       } }' | tmp/main
+
+   README.md says that with a few contacts each, a core of 1,000 takes about 20 seconds and one of 2,000
+   about two minutes, and that the work grows with the square of the size. NOTES.md makes those figures
+   the standard. This takes over ten minutes, with the default options, and prints nothing until the
+   end. The choice is right, and the memory is within README.md's figures.
+
+   | Servers | This roster | A ring, with the same proposals |
+   |-|-|-|
+   | 500 | 5 s, 12 million messages | 2 s, 3 million |
+   | 1,000 | 53 s, 89 million | 12 s, 13 million |
+   | 2,000 | 631 s, 679 million | 60 s, 54 million |
+
+   A roster where the founder knows everyone, and each newcomer knows only the one before, does the same
+   (54 s for 1,000). If all propose one baseline, the roster above sends half as many messages.
+
+### For the owner to decide
+- **Turkish capitals split a vote, with no complaint.** On a ring of three that proposes `İzmir`, `izmir`
+  and `fabric`, fabric wins. `IŞIK` and `ışık` are accepted together too. README.md's "Unicode's, letter
+  for letter" allows it, but to a Turkish reader these differ only by case.
+- **A direction mark is refused even in a word that's always spelled the same.** README.md says that such
+  a word may have invisible characters. But a baseline that ends in U+200E, as text copied from a
+  right-to-left page can, gets `line 1: there's a character that can't be printed`. The refusal is safe,
+  and NOTES.md's "control character" may be meant to cover it, so perhaps only README.md should change.
+
+### What was tried
+- 4,000 random rosters of up to nine servers, with up to 40 restarts and delays of 1 to 100 ms. The 3,149
+  that had one core had their traces replayed by a separate script. Every answer had a question, every
+  cited vote had arrived since the last restart, and each time of decision and "as told by" fitted the
+  trace. Just the messages that reached a downed server were lost. `--trace` never changed the report.
+- 3,929 pairs of spellings, from Unicode 14's one-letter cases and its decompositions, except Hangul's.
+  All were refused but `I` with `ı`. A word with 400,000 accents, UTF-16 and a DOS end-of-file mark.
+- Options that are repeated, misspelled or out of range, two files, `-`, and a file name that isn't UTF-8.
+- Closed standard streams, non-blocking pipes, input that comes a byte at a time, a trace that hits a limit
+  on file size (exit code 3), and a report appended to its own roster.
+- README.md's sample outputs, and its figures for restarts on a ring of 20, which all hold.
+- Rejecting a sparse roster of 8,000 (26 s), 10,000 servers outside a core of 100 (2 s), and 20,000
+  restarts among 50,000 servers that know only a hub (18 s).
