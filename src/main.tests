@@ -702,6 +702,44 @@ test "leaving out a server's only contact can't make it the whole core" with sce
   })
 }
 
+test "a server that lists itself can't be left to choose for everyone" with scenarios {
+  input = """
+    a proposes x knows b
+    b proposes x knows c
+    c proposes x knows a d
+    d proposes y knows d e
+    e proposes x knows a
+    """
+  with_tool(() => {
+    expect run_command("--without e", input: input)
+      == bad_input("--without leaves d with no contacts")
+  })
+}
+
+test "a server whose line names only itself is still a core by itself" with scenarios {
+  input = "a proposes x knows a a\nb proposes y knows b z a\nz proposes y knows b\n"
+  stdout = """
+    a is in the core
+      found no other server
+      chose x at 0 ms, on 1 of 1 votes in the first round
+
+    b is outside the core: it reaches a, which can't reach it
+      found a
+      chose x at 4 ms, as told by a
+
+    Messages: 8 sent, 0 lost to a server that was down
+    Left out: z
+    Core: a
+    Proposals in the core: x (1)
+    Choice: x
+
+    """
+  with_tool(() => {
+    expect run_command("--without z --restarts 0 --max-delay 1", input: input)
+      == CommandResult { stdout }
+  })
+}
+
 test "leaving a server out can join two cores, or split one" with scenarios {
   joined = pair + "c proposes y\nd proposes y knows c a"
   split = "a proposes x knows b hub\nb proposes x knows a\nhub proposes x knows a c\n"
