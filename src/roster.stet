@@ -354,6 +354,10 @@ spec fn Roster.contacts_without(self, listing: Listing, names: [Text]) -> [Text]
   @contact_names(listing).filter(name => not names.has(name))
 }
 
+spec fn Roster.knows_another(self, listing: Listing) -> Bool {
+  any name in @contact_names(listing) { name != listing.name }
+}
+
 // The roster as it would be if it had never mentioned these servers. The rest get new ids, in the
 // same order, so that a seed gives the same run as it would for that roster.
 pub fn Roster.without(self, names: [Text]) -> Roster {
@@ -388,6 +392,13 @@ pub fn Roster.without(self, names: [Text]) -> Roster {
   claim if succeeds {
     every id, listing in result.listings {
       listing.contacts.is_empty() == kept[id].contacts.is_empty()
+    }
+  }
+
+  // One that knew another server is never left knowing nobody else, as a core by itself.
+  claim if succeeds {
+    every id, listing in result.listings {
+      if @knows_another(kept[id]) { result.knows_another(listing) }
     }
   }
 
