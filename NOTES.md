@@ -1,12 +1,5 @@
 # Notes
 
-## Open questions
-- What should `--without` do when it leaves out every contact of a server that remains? The ticket has
-  servers "carry on with the contacts that remain", but rule 11 forbids taking that server to know
-  nobody. It would be a core by itself, and could choose for everyone. So for now the run is refused
-  with exit code 2: `--without leaves fern with no contacts`. The organizer can leave that server out
-  too, or edit its line. To allow the run, rule 11 would need an exception.
-
 ## What must always hold
 1. A server claims to be in the core only when everyone it can reach can also reach it, and says
    that it's outside only when someone can't.
@@ -27,6 +20,7 @@
     the Greek iota subscript: `ᾴ` and `αί` are accepted together, though a chain of such changes links
     them.
 11. A server whose line has a contact list is never taken to know nobody, even with `--without`.
+    Leaving servers out never turns one that knew another server into one that knows nobody else.
 12. After a runoff, no baseline that a member proposed can be run by more members than the choice,
     counting each member once. A server can run just its proposal and its fallbacks.
 13. The report lists a server in the run as unable to run the choice exactly when its line doesn't name
@@ -57,10 +51,8 @@
   a baseline's, in reading order, and then a contact that has no line. Within a line, a wrong shape comes
   before a comma, and a comma before a repeated name.
 - `--without` is checked after the whole roster, and before the cores. The first name that has no line
-  comes first, then leaving no servers, and then the first server in the roster that's left with no
-  contacts.
-- A server that lists itself still has that contact when all its others are left out, so it's then a
-  core by itself, as it is when its line names only itself.
+  comes first, then leaving no servers, and then the first server in the roster that's left knowing
+  nobody else.
 - `--without` takes the next argument as one name, even if it starts with a dash or has a comma.
 - Any of Unicode's spaces separates words, including a no-break space.
 - A line of the roster ends at LF or CR LF. Any other line break in the middle of a line, such as a CR

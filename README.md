@@ -123,9 +123,9 @@ out in the roster's order. For examples/modders.txt with `--without heather --wi
 The whole roster is read first, so a mistake is refused even on the line of a server that's left out.
 Then each NAME has to be spelled just as its server is, and some server has to remain.
 
-A server that remains also has to keep at least one of its contacts, if it has any. Otherwise it would
-be a core by itself, and might choose for everyone. In that roster alder knows only birch, so
-`--without birch` is refused, with exit code 2:
+A server that remains also has to keep a contact other than itself, if its line names one. Otherwise it
+would be a core by itself, and might choose for everyone. There's no exception, even if it would be the
+only server left. In that roster alder knows only birch, so `--without birch` is refused, with exit code 2:
 
     strangers: --without leaves alder with no contacts
 
@@ -156,8 +156,8 @@ words and case as the library defines them.
 **Leaving servers out.** No server that `--without` names is in the roster that's simulated, and every
 message is between two servers of that roster. The others keep their order, their proposals, their
 fallbacks and just the contacts that remain. Leaving servers out is refused exactly when a name has no
-line, no server would remain, or one that remains would lose all its contacts. A server that lists itself
-counts as its own contact, so it can lose all the others, become a core by itself and choose for everyone.
+line, no server would remain, or one that remains knew another server and would know nobody else. So a
+server that knew another still does, whether or not it also lists itself.
 
 What follows is about the servers that remain.
 

@@ -135,11 +135,15 @@ pub fn never_mentioning(listings: [Listing], left_out: [Text]) -> List<Listing> 
   })
 }
 
-// The first server that remains and has a contact list, though none of its contacts remains.
+// The first server that remains and names another, though none of those others remains.
 pub fn first_stranded(listings: [Listing], left_out: [Text]) -> Text? {
-  listings.first_where(
-    listing => not left_out.has(listing.name)
-      and listing.contacts.size > 0
-      and listing.contacts.all(id => left_out.has(listings[id].name))
-  )?.name
+  for me, listing in listings {
+    if not left_out.has(listing.name)
+        and listing.contacts.any(id => id != me)
+        and listing.contacts.all(id => id == me or left_out.has(listings[id].name)) {
+      return listing.name
+    }
+  }
+
+  none
 }

@@ -354,8 +354,10 @@ spec fn Roster.contacts_without(self, listing: Listing, names: [Text]) -> [Text]
   @contact_names(listing).filter(name => not names.has(name))
 }
 
+spec fn has_another(names: [Text], own: Text) -> Bool { names.any(name => name != own) }
+
 spec fn Roster.knows_another(self, listing: Listing) -> Bool {
-  any name in @contact_names(listing) { name != listing.name }
+  has_another(@contact_names(listing), listing.name)
 }
 
 // The roster as it would be if it had never mentioned these servers. The rest get new ids, in the
@@ -367,10 +369,11 @@ pub fn Roster.without(self, names: [Text]) -> Roster {
   }
 
   spec keep_a_contact = every listing in kept {
-    listing.contacts.is_empty() or @contacts_without(listing, names).size > 0
+    not @knows_another(listing) or has_another(@contacts_without(listing, names), listing.name)
   }
 
-  // It's refused only for a wrong name, or for leaving no servers, or a server with no contacts.
+  // It's refused only for a wrong name, or for leaving no servers, or a server with no contact
+  // but itself when it had another.
   claim succeeds == (are_listed and kept.size > 0 and keep_a_contact)
 
   // The others keep their order, their baselines and the contacts that remain.
@@ -455,21 +458,24 @@ fn ids_by_name(listings: [Listing]) -> Map<Text, Id> {
 fn Roster.renumber(self, listing: Listing, new_ids: Map<Text, Id>) -> Listing {
   proved require every id in listing.contacts { id < @listings.size }
   spec known = @contact_names(listing).filter(name => new_ids.has(name))
-  claim succeeds == (listing.contacts.is_empty() or known.size > 0)
+  claim succeeds == (not @knows_another(listing) or has_another(known, listing.name))
+  claim if succeeds and new_ids.has(listing.name) {
+    result.contacts.is_empty() == listing.contacts.is_empty()
+  }
+
   claim if succeeds {
     result == Listing { ..listing, contacts: result.contacts }
       and result.contacts.size == known.size
       and every at, contact in result.contacts { new_ids.get(known[at]) == contact }
   }
 
-  contacts = listing.contacts.filter_map(id => new_ids.get(@name(id)))
-
-  // Taken to know nobody, it would be a core by itself, and might choose for everyone.
-  if contacts.is_empty() and not listing.contacts.is_empty() {
+  // Left knowing nobody else, it would be a core by itself, and might choose for everyone.
+  others = listing.contacts.filter(id => @name(id) != listing.name)
+  if not others.is_empty() and not others.any(id => new_ids.has(@name(id))) {
     fail Refusal.no_contacts_left(listing.name)
   }
 
-  Listing { ..listing, contacts }
+  Listing { ..listing, contacts: listing.contacts.filter_map(id => new_ids.get(@name(id))) }
 }
 
 // Each of these names that's a server's, once, and in the roster's order.

@@ -335,9 +335,12 @@ test refusal {
   ["é", "a", "b", "a"] => "--without leaves no servers"
 }
 
-test "a server may know nobody, or only itself, but may not lose its whole contact list" {
+test "a server may know nobody, or only itself, but may not lose all the others that it knew" {
   roster = Roster.parse("a proposes x\nb proposes x knows a b\nc proposes x knows a a")
-  expect roster.without(["a"]) fails :no_contacts_left("c")
-  expect roster.without(["a", "c"]).listings == Roster.parse("b proposes x knows b").listings
+  expect roster.without(["a"]) fails :no_contacts_left("b")
+  expect roster.without(["a", "b"]) fails :no_contacts_left("c")
+  expect roster.without(["a", "c"]) fails :no_contacts_left("b")
   expect roster.without(["b", "c"]).listings == Roster.parse("a proposes x").listings
+  expect Roster.parse("a proposes x knows b\nb proposes x knows b b").without(["a"]).listings
+    == Roster.parse("b proposes x knows b b").listings
 }
