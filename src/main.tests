@@ -194,6 +194,61 @@ test "a second spelling is refused outside the core too, and in a contact" with 
   })
 }
 
+test "a word processor's hyphen can't split a majority" with scenarios {
+  dash = each("\u{2011}", "\u{2013}")
+  input = """
+    a proposes forge-47 knows b
+    b proposes forge{dash}47 knows c
+    c proposes fabric knows a
+    """
+  with_tool(() => {
+    expect run_command("", input: input)
+      == bad_input("line 2: forge{dash}47 looks like a word on line 1, but its characters differ")
+  })
+}
+
+test "a name is spelled one way, in its dashes and its case together" with scenarios {
+  input = """
+    old\u{2013}oak proposes x knows b
+    b proposes x knows old\u{2013}oak
+    Old\u{2212}Oak proposes y knows b
+    """
+  with_tool(() => {
+    expect run_command("", input: input)
+      == bad_input("line 3: Old\u{2212}Oak looks like a word on line 1, but its characters differ")
+  })
+}
+
+test "a word that's always spelled the same keeps its dash" with scenarios {
+  input = """
+    a proposes forge\u{2013}47 knows b # pasted\u{2800}from \u{200b}#chat
+    b proposes forge\u{2013}47 knows c
+    c proposes forge47 knows a
+    """
+  stdout = """
+    a is in the core
+      found b, c
+      chose forge\u{2013}47 at 6 ms, on 2 of 3 votes in the first round
+
+    b is in the core
+      found a, c
+      chose forge\u{2013}47 at 6 ms, on 2 of 3 votes in the first round
+
+    c is in the core
+      found a, b
+      chose forge\u{2013}47 at 6 ms, on 2 of 3 votes in the first round
+
+    Messages: 42 sent, 0 lost to a server that was down
+    Core: a, b, c
+    Proposals in the core: forge\u{2013}47 (2), forge47 (1)
+    Choice: forge\u{2013}47
+
+    """
+  with_tool(() => {
+    expect run_command("--restarts 0 --max-delay 1", input: input) == CommandResult { stdout }
+  })
+}
+
 test "a word keeps its capitals, and a name isn't compared with a baseline" with scenarios {
   stdout = """
     Forge is in the core
