@@ -47,11 +47,22 @@ pub type Roster { pub readonly listings: List<Listing> }
     }
   }
 
-// They differ, but only by case, invisible characters or how an accent was typed.
+// They differ, but only by case, kind of dash, invisible characters or how an accent was typed.
 spec fn is_respelling(one: Text, other: Text) -> Bool {
   one != other
     and (unicode.fold_simple(one) == unicode.fold_simple(other)
+      or match_but_for_dashes(one.char_list(), other.char_list())
       or appearance(one) == appearance(other))
+}
+
+spec fn match_but_for_dashes(one: [Char], other: [Char]) -> Bool {
+  one.size == other.size and every at in 0..one.size {
+    one[at] == other[at] or (is_dash(one[at]) and is_dash(other[at]))
+  }
+}
+
+spec fn is_dash(char: Char) -> Bool {
+  char == '\u{2212}' or unicode.category(char) == :dash_punctuation
 }
 
 pub type Mistake =

@@ -120,6 +120,20 @@ test "every character matches its other cases, however its accents were typed" {
   }
 }
 
+// The minus sign, and all of Unicode 17's dash punctuation.
+const dashes = "\u{2212}-\u{58a}\u{5be}\u{1400}\u{1806}\u{2010}\u{2011}\u{2012}\u{2013}\u{2014}"
+  + "\u{2015}\u{2e17}\u{2e1a}\u{2e3a}\u{2e3b}\u{2e40}\u{2e5d}\u{301c}\u{3030}\u{30a0}\u{fe31}"
+  + "\u{fe32}\u{fe58}\u{fe63}\u{ff0d}\u{10d6e}\u{10ead}"
+
+test "every dash matches every other, one for one, whatever else is spelled another way" {
+  (one, other) = (each(dashes.char_list()), each(dashes.char_list()))
+  start = each("é", "É", "e\u{301}", "é\u{200b}", "\u{ad}E\u{301}\u{2060}")
+  (first, second) = ("é{one}4{other}7", "{start}{other}4{one}7")
+  if first != second { expect is_refused(first, second) }
+  expect not is_refused("é{one}7", "{start}{other}{other}7")
+  expect not is_refused("é{one}7", "{start}7")
+}
+
 test is_refused {
   "forge", "fORGe"            => true
   "café", "C\u{ad}AFE\u{301}" => true
@@ -132,6 +146,9 @@ test is_refused {
   "İ", "i"                    => false
   "ı", "I"                    => false
   "forge", "f\u{43e}rge"      => false  // That's a Cyrillic o.
+  "a-b", "a_b"                => false
+  "a-b", "a\u{ad}b"           => false  // A soft hyphen is invisible, and no dash.
+  "a-b", "a\u{2043}b"         => false  // Nor is a hyphen bullet.
   "ᾳ", "ΑΙ"                   => true
   "ᾳ", "αι"                   => true
   "ᾴ", "άι"                   => true
