@@ -15,10 +15,10 @@
    and sends nothing.
 9. The votes that a server cites are a true count, out of the whole core. There's a runoff only if no
    baseline has a majority.
-10. No accepted roster has two baselines, or two names, that differ only by case, invisible characters
-    or how an accent was typed, in any mix. Proposals and fallbacks are both baselines. The exception is
-    the Greek iota subscript: `ᾴ` and `αί` are accepted together, though a chain of such changes links
-    them.
+10. No accepted roster has two baselines, or two names, that differ only by case, their kind of dash,
+    invisible characters or how an accent was typed, in any mix. Proposals and fallbacks are both
+    baselines. The exception is the Greek iota subscript: `ᾴ` and `αί` are accepted together, though a
+    chain of such changes links them.
 11. A server whose line has a contact list is never taken to know nobody, even with `--without`.
     Leaving servers out never turns one that knew another server into one that knows nobody else.
 12. After a runoff, no baseline that a member proposed can be run by more members than the choice,

@@ -51,9 +51,13 @@ and its fallbacks. Their order means nothing, and a repeat counts once. So a lin
 refused, since `quilt-23,` would be another baseline than `quilt-23`.
 
 Spell each word one way. A roster is refused if two names, or two baselines, differ only by case, by
-invisible characters or by how an accent was typed, even outside the core. Fallbacks count as baselines
-here. A word may have any of those if it's always spelled the same, and it's printed as written. A
-contact has to be spelled just as its server is, and names are never compared with baselines.
+their kind of dash, by invisible characters or by how an accent was typed, even outside the core.
+Fallbacks count as baselines here. A word may have any of those if it's always spelled the same, and it's
+printed as written. A contact has to be spelled just as its server is, and names are never compared with
+baselines.
+
+The minus sign (U+2212) and all of Unicode's dash punctuation count as the hyphen, one for one. So
+`forge–47`, with an en dash, is a second spelling of `forge-47`, but `forge--47` and `forge47` aren't.
 
 Case is Unicode's, letter for letter: `É` matches `é`, but `ß` doesn't match `ss`, and `é` doesn't
 match `e`. Letters from different alphabets stay different, however alike they look. So a Cyrillic `о`
@@ -150,8 +154,8 @@ These hold for every roster, and for any delays and restarts.
 **Reading the roster.** If it's read without a complaint, there's one server for each line that isn't
 blank or a comment, with just the name, the proposal, the fallbacks and the contacts written there. A
 server knows nobody only if its line has no contact list. No two servers have the same name, no name or
-baseline has a comma, and no two names, or two baselines, differ only by case. The proof takes lines,
-words and case as the library defines them.
+baseline has a comma, and no two names, or two baselines, differ only by case, or only by their kind of
+dash. The proof takes lines, words, case and dash punctuation as the library defines them.
 
 **Leaving servers out.** No server that `--without` names is in the roster that's simulated, and every
 message is between two servers of that roster. The others keep their order, their proposals, their
@@ -203,7 +207,7 @@ The proofs don't cover printing, and those about a run stop before its findings 
 - That a well-formed roster is read without a complaint, and that a bad one gets the right complaint.
 - That a roster means what it looks like: any kind of space separates words, an odd line break hides no
   server, and two spellings that differ by invisible characters or how an accent was typed are refused,
-  even if their case differs too. Only the characters that Unicode calls "default ignorable" count as
+  as is any mix of those, case and dashes. Only the characters that Unicode calls "default ignorable" count as
   invisible. Others, such as the braille blank (U+2800), can still split a vote, and a byte-order mark
   from joining two files can stop a `#` from starting a comment. REVIEWS.md lists both as bugs.
 - That a run with `--without` prints just what a roster that never mentioned those servers would, plus

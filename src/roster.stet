@@ -293,6 +293,8 @@ fn check_spellings(mentions: [Mention]) {
     every one in mentions {
       every other in mentions { not is_respelling(one.word, other.word) }
     }
+  } by {
+    dashes_look_alike(one.word, other.word)
   }
 
   var first_uses = Map<Text, Size>()
@@ -322,15 +324,27 @@ fn check_spellings(mentions: [Mention]) {
   }
 }
 
-// The word without its invisible characters, in one case, and with each accent written in one way.
+// The word without its invisible characters, in one case, and with each dash and each accent
+// written in one way.
 fn appearance(word: Str) -> Text {
-  var visible = ""
-  for char in word.chars {
-    if not unicode.is_default_ignorable(char) { visible.push_char(char) }
-  }
+  visible = word.char_list().map(plain_dash).filter(char => not unicode.is_default_ignorable(char))
 
   // Accents are split off first, since a letter such as ǰ has no capital of its own.
-  unicode.fold_simple(unicode.nfd(visible))
+  unicode.fold_simple(unicode.nfd(Text.from_chars(visible)))
+}
+
+fn plain_dash(char: Char) -> Char {
+  if char == '\u{2212}' or unicode.category(char) == :dash_punctuation { '-' } else { char }
+}
+
+proof fn dashes_look_alike(one: Text, other: Text) {
+  claim if match_but_for_dashes(one.char_list(), other.char_list()) {
+    appearance(one) == appearance(other)
+  }
+
+  if match_but_for_dashes(one.char_list(), other.char_list()) {
+    prove one.char_list().map(plain_dash) == other.char_list().map(plain_dash)
+  }
 }
 
 fn Entry.resolve(self, ids: Map<Text, Id>) -> Listing {
