@@ -249,6 +249,14 @@ test "a word that's always spelled the same keeps its dash" with scenarios {
   })
 }
 
+test "a blank character can't split a majority" with scenarios {
+  input = "a proposes forge knows b\nb proposes forge\u{2800} knows c\nc proposes fabric knows a\n"
+  with_tool(() => {
+    expect run_command("", input: input)
+      == bad_input("line 2: there's a character that can't be printed")
+  })
+}
+
 test "a word keeps its capitals, and a name isn't compared with a baseline" with scenarios {
   stdout = """
     Forge is in the core
