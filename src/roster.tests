@@ -156,6 +156,47 @@ test is_refused {
   "άι", "αί"                  => false
 }
 
+// These show as nothing, or as a gap, though Unicode calls them neither ignorable nor spaces.
+const blanks = "\u{2800}\u{fff9}\u{fffa}\u{fffb}\u{fffc}\u{1d159}"
+
+const direction_marks = "\u{61c}\u{200e}\u{200f}\u{202a}\u{202b}\u{202c}\u{202d}\u{202e}"
+  + "\u{2066}\u{2067}\u{2068}\u{2069}"
+
+const full_line = "ab proposes xy or yz knows ab"
+
+test "a blank or a direction mark is refused anywhere in a line, but not in its comment" {
+  char = each((blanks + direction_marks).char_list())
+  at = each(0..=full_line.size)
+  marked = "{full_line[..at]}{char}{full_line[at..]}"
+  expect complaint("c proposes xy\n{marked}") == unprintable(2)
+  expect complaint("c proposes xy #{marked}\n# {marked}") == "accepted"
+}
+
+// What Unicode calls default ignorable.
+const ignorables = all_chars_where(unicode.is_default_ignorable)
+
+fn all_chars_where(is_wanted: fn(Char) -> Bool) -> List<Char> {
+  var chars = List<Char>()
+  for code in 0..=0x10ffff {
+    if Char.of(u32(code)) is some(char) and is_wanted(char) { chars.push(char) }
+  }
+
+  chars
+}
+
+test "no character that shows as nothing makes another name or baseline" {
+  for char in ignorables + blanks.char_list() {
+    expect complaint("a proposes x\na{char} proposes x") != "accepted"
+    expect complaint("a proposes x\nb proposes x{char}") != "accepted"
+    expect complaint("a proposes x\nb proposes y or {char}x") != "accepted"
+  }
+}
+
+test "the characters beside the blanks can be printed" {
+  char = each("\u{27ff}\u{2801}\u{fff8}\u{fffd}\u{1d158}\u{1d15a}".char_list())
+  expect complaint("a{char} proposes x{char}") == "accepted"
+}
+
 test "a contact may be listed before or after the server that knows it" {
   roster = Roster.parse("a proposes x knows c b\nb proposes y knows a\nc proposes x")
   expect roster.listings == [
@@ -265,6 +306,8 @@ fn complaint(text: Str) -> Text {
 fn malformed(line: Int) -> Text {
   "line {line}: expected NAME proposes BASELINE [or BASELINE]... [knows NAME...]"
 }
+
+fn unprintable(line: Int) -> Text { "line {line}: there's a character that can't be printed" }
 
 test complaint {
   ""                            => "the roster lists no servers"
