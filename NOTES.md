@@ -27,7 +27,8 @@
     that baseline as its proposal or a fallback.
 14. A server learns another's fallbacks only from its first-round vote. With the same options, a run
     has the same times and counts of messages as it has with its fallbacks removed.
-15. No accepted roster has a comma in a name, a proposal or a fallback.
+15. No accepted roster has a comma in a name, a proposal or a fallback. Nor has it a control character,
+    a direction mark or one of README.md's six blanks there.
 16. A server that's left out has no say in the choice, and no message goes to it or comes from it.
 17. With `--without`, the trace and the report are those of a roster that never mentioned the servers
     that are left out, but for the `Left out:` line. Rules 1 to 6 are about the servers that remain.
@@ -45,8 +46,7 @@
   and after `knows` that word is always a contact.
 - Only `,` counts as a comma, and not another script's. A contact with one is reported as having no line.
 - A server may list itself as a contact, or list a contact twice, and neither changes the choice.
-- A roster is rejected if it's empty, isn't UTF-8, lists a server twice, or has a control character in
-  a word.
+- A roster is rejected if it's empty, isn't UTF-8 or lists a server twice.
 - A roster gets one complaint. A bad or repeated line comes first, then a name's second spelling, then
   a baseline's, in reading order, and then a contact that has no line. Within a line, a wrong shape comes
   before a comma, and a comma before a repeated name.

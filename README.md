@@ -56,6 +56,10 @@ Fallbacks count as baselines here. A word may have any of those if it's always s
 printed as written. A contact has to be spelled just as its server is, and names are never compared with
 baselines.
 
+Some characters are refused anywhere outside a comment, even in a word that's always spelled the same,
+with `there's a character that can't be printed`. They are control characters, direction marks such as
+U+200E, and six blanks: the braille blank (U+2800), U+FFF9 to U+FFFC, and U+1D159.
+
 The minus sign (U+2212) and all of Unicode's dash punctuation count as the hyphen, one for one. So
 `forge–47`, with an en dash, is a second spelling of `forge-47`, but `forge--47` and `forge47` aren't.
 
@@ -208,8 +212,8 @@ The proofs don't cover printing, and those about a run stop before its findings 
 - That a roster means what it looks like: any kind of space separates words, an odd line break hides no
   server, and two spellings that differ by invisible characters or how an accent was typed are refused,
   as is any mix of those, case and dashes. Only the characters that Unicode calls "default ignorable" count as
-  invisible. Others, such as the braille blank (U+2800), can still split a vote, and a byte-order mark
-  from joining two files can stop a `#` from starting a comment. REVIEWS.md lists both as bugs.
+  invisible. A byte-order mark from joining two files can stop a `#` from starting a comment.
+- That direction marks and the six blanks are refused outside a comment.
 - That a run with `--without` prints just what a roster that never mentioned those servers would, plus
   the `Left out:` line, and that a refusal gets the right complaint.
 - That fallbacks change no time and no count of messages.

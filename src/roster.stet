@@ -256,6 +256,12 @@ fn is_line_break(char: Char) -> Bool {
   char is '\n' | '\r' | '\u{b}' | '\u{c}' | '\u{85}' | '\u{2028}' | '\u{2029}'
 }
 
+fn is_unprintable(char: Char) -> Bool {
+  // The braille blank, the annotation marks, the object mark and the null notehead show as nothing,
+  // though Unicode calls them neither ignorable nor spaces.
+  char.is_unsafe_to_print() or char is '\u{2800}' | '\u{fff9}'..='\u{fffc}' | '\u{1d159}'
+}
+
 fn read_words(text: Str, line: Int) -> List<Text> {
   claim if succeeds {
     result.size == words_of(text).size and every at, word in result { word == words_of(text)[at] }
@@ -264,7 +270,7 @@ fn read_words(text: Str, line: Int) -> List<Text> {
   var words = List<Text>()
   for word in unicode.words(text) {
     if word.starts_with("#") { break }
-    if word.chars.any(char => char.is_unsafe_to_print()) { fail Mistake.unprintable(line) }
+    if word.chars.any(is_unprintable) { fail Mistake.unprintable(line) }
     words.push(word)
   }
 
