@@ -257,6 +257,39 @@ test "a blank character can't split a majority" with scenarios {
   })
 }
 
+test "joining two files doesn't bring back a server that was commented out" with scenarios {
+  input = each(
+    "a proposes x knows c\n\u{feff}#b proposes y\nc proposes x\n",
+    "\u{feff}a proposes x knows c\n\u{feff}#b proposes y\n\u{feff}\n\u{feff}c proposes x\n",
+  )
+  stdout = """
+    a is outside the core: it reaches c, which can't reach it
+      found c
+      chose x at 4 ms, as told by c
+
+    c is in the core
+      found no other server
+      chose x at 0 ms, on 1 of 1 votes in the first round
+
+    Messages: 6 sent, 0 lost to a server that was down
+    Core: c
+    Proposals in the core: x (1)
+    Choice: x
+
+    """
+  with_tool(() => {
+    expect run_command("--restarts 0 --max-delay 1", input: input) == CommandResult { stdout }
+  })
+}
+
+test "a zero-width space can't bring back a server that was commented out" with scenarios {
+  input = "a proposes x knows c\n\u{200b}#b proposes y knows a\nc proposes x\n"
+  with_tool(() => {
+    expect run_command("", input: input)
+      == bad_input("line 2: there's a character that can't be printed")
+  })
+}
+
 test "a word keeps its capitals, and a name isn't compared with a baseline" with scenarios {
   stdout = """
     Forge is in the core
