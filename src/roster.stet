@@ -38,6 +38,9 @@ pub type Roster { pub readonly listings: List<Listing> }
     not listing.name.has(',') and every baseline in listing.baselines() { not baseline.has(',') }
   }
 
+  // No server comes from a line that shows as a comment.
+  claim every listing in @listings { not shows_as_comment(listing.name.char_list()) }
+
   // No second spelling gives a server another vote, or splits the votes for a baseline.
   claim every one in @listings {
     every other in @listings {
@@ -46,6 +49,13 @@ pub type Roster { pub readonly listings: List<Listing> }
       }
     }
   }
+
+// There's a # with nothing visible before it.
+spec fn shows_as_comment(chars: [Char]) -> Bool {
+  any at in 0..chars.size {
+    chars[at] == '#' and every before in 0..at { unicode.is_default_ignorable(chars[before]) }
+  }
+}
 
 // They differ, but only by case, kind of dash, invisible characters or how an accent was typed.
 spec fn is_respelling(one: Text, other: Text) -> Bool {

@@ -197,6 +197,40 @@ test "the characters beside the blanks can be printed" {
   expect complaint("a{char} proposes x{char}") == "accepted"
 }
 
+test "byte-order marks at the start of any line change nothing" (sketches: model.Sketches) {
+  listings = model.listings_of(sketches)
+  var text = ""
+  for line in model.text_of(listings).lines() {
+    for part in [sim.one_of(["", "\r", "\u{c}", "#gone proposes x", " # a note"]), line] {
+      text.add("{"\u{feff}".repeat(Sim.below(4))}{part}\n")
+    }
+  }
+
+  expect Roster.parse(text + "\u{feff}".repeat(Sim.below(4))).listings == listings
+}
+
+test "any other invisible characters before a # are refused, outside a comment" {
+  for char in ignorables + blanks.char_list() {
+    for hidden in ["{char}", "{char}\u{200b}", "\u{feff}\u{200b}{char}"] {
+      expect complaint("a proposes x\n{hidden}#b proposes y")
+        == if hidden == "\u{feff}" { "accepted" } else { unprintable(2) }
+      expect complaint("a proposes x # {hidden}#b") == "accepted"
+    }
+  }
+}
+
+test "a word in any place is refused if it shows as the start of a comment" {
+  at = each(0..=full_line.words().count())
+  var words = full_line.words().map(word => "{word}")
+  words.insert(at, each("\u{feff}#", "\u{200b}#b", "\u{ad}\u{fe0f}#b"))
+  expect complaint(" {words.join(" ")}") == unprintable(1)
+}
+
+test "a # after something visible is part of its word" {
+  roster = Roster.parse("\u{200b}c#a proposes c\u{200b}#")
+  expect roster.listings == [Listing { name: "\u{200b}c#a", proposal: "c\u{200b}#", contacts: [] }]
+}
+
 test "a contact may be listed before or after the server that knows it" {
   roster = Roster.parse("a proposes x knows c b\nb proposes y knows a\nc proposes x")
   expect roster.listings == [
