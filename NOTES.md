@@ -32,6 +32,7 @@
 16. A server that's left out has no say in the choice, and no message goes to it or comes from it.
 17. With `--without`, the trace and the report are those of a roster that never mentioned the servers
     that are left out, but for the `Left out:` line. Rules 1 to 6 are about the servers that remain.
+18. No invisible character makes a commented-out line count as a server.
 
 ## Other rules
 - Among proposals that equally many members can run, the runoff goes to the one that more proposed, and
@@ -55,6 +56,8 @@
   nobody else.
 - `--without` takes the next argument as one name, even if it starts with a dash or has a comma.
 - Any of Unicode's spaces separates words, including a no-break space.
+- A byte-order mark is ignored only at the very start of a line. After a space it's an invisible
+  character like any other.
 - A line of the roster ends at LF or CR LF. Any other line break in the middle of a line, such as a CR
   by itself, is rejected, even in a comment.
 - A member decides on the vote that makes a majority, so a unanimous core of five reports "3 of 5".

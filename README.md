@@ -39,7 +39,8 @@ The last is rejected:
 The roster comes from the file, or else from standard input. It has a line for each server, and every
 contact needs a line of its own. Names and baselines are single words. A word that starts with `#`
 always begins a comment, so `knows b #c` knows only `b`. A server that knows nobody leaves out `knows`,
-since a contact list with no names in it is refused.
+since a contact list with no names in it is refused. Byte-order marks at the start of any line are
+ignored, so files can be joined.
 
     alder proposes forge-47 knows birch cedar
     birch proposes fabric-15 knows alder
@@ -58,7 +59,8 @@ baselines.
 
 Some characters are refused anywhere outside a comment, even in a word that's always spelled the same,
 with `there's a character that can't be printed`. They are control characters, direction marks such as
-U+200E, and six blanks: the braille blank (U+2800), U+FFF9 to U+FFFC, and U+1D159.
+U+200E, and six blanks: the braille blank (U+2800), U+FFF9 to U+FFFC, and U+1D159. A word that starts
+with invisible characters and then `#` gets the same complaint, since it only looks like a comment.
 
 The minus sign (U+2212) and all of Unicode's dash punctuation count as the hyphen, one for one. So
 `forge–47`, with an en dash, is a second spelling of `forge-47`, but `forge--47` and `forge47` aren't.
@@ -159,7 +161,9 @@ These hold for every roster, and for any delays and restarts.
 blank or a comment, with just the name, the proposal, the fallbacks and the contacts written there. A
 server knows nobody only if its line has no contact list. No two servers have the same name, no name or
 baseline has a comma, and no two names, or two baselines, differ only by case, or only by their kind of
-dash. The proof takes lines, words, case and dash punctuation as the library defines them.
+dash. No name starts with `#`, even after invisible characters, so a line that shows as a comment is never
+a server. The proof takes lines, words, case and dash punctuation as the library defines them, and
+"invisible" to mean what Unicode calls "default ignorable".
 
 **Leaving servers out.** No server that `--without` names is in the roster that's simulated, and every
 message is between two servers of that roster. The others keep their order, their proposals, their
@@ -212,8 +216,9 @@ The proofs don't cover printing, and those about a run stop before its findings 
 - That a roster means what it looks like: any kind of space separates words, an odd line break hides no
   server, and two spellings that differ by invisible characters or how an accent was typed are refused,
   as is any mix of those, case and dashes. Only the characters that Unicode calls "default ignorable" count as
-  invisible. A byte-order mark from joining two files can stop a `#` from starting a comment.
-- That direction marks and the six blanks are refused outside a comment.
+  invisible.
+- That direction marks and the six blanks are refused outside a comment, and so is a baseline that
+  starts with invisible characters and then `#`.
 - That a run with `--without` prints just what a roster that never mentioned those servers would, plus
   the `Left out:` line, and that a refusal gets the right complaint.
 - That fallbacks change no time and no count of messages.

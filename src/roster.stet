@@ -166,7 +166,7 @@ proof fn knows_is_no_fallback(line: Str, name: Text, proposal: Baseline, fallbac
 }
 
 pub fn Roster.parse(text: Str) -> Roster {
-  spec written = server_lines(text.trim_prefix("\u{feff}").lines())
+  spec written = server_lines(text.lines().map(trim_byte_order_marks))
 
   // Each line gives one server, with just the name, baselines and contacts written there.
   claim if succeeds {
@@ -194,11 +194,12 @@ pub fn Roster.parse(text: Str) -> Roster {
   }
 
   var entries = List<Entry>(), ids = Map<Text, Id>()
-  lines = text.trim_prefix("\u{feff}").lines()
+  lines = text.lines().map(trim_byte_order_marks)
   for index, line in lines {
     invariant every name, id in ids { id < entries.size and entries[id].name == name }
     invariant every id, entry in entries { ids.get(entry.name) == id }
     invariant every entry in entries { entry.has_no_comma() }
+    invariant every entry in entries { not shows_as_comment(entry.name.char_list()) }
     invariant entries.size == server_lines(lines[..index]).size
     invariant every id, entry in entries {
       says(
@@ -229,6 +230,22 @@ pub fn Roster.parse(text: Str) -> Roster {
   Roster { listings: entries.map(entry => entry.resolve(ids)) }
 }
 
+// Joining files can leave these at the start of any line.
+fn trim_byte_order_marks(line: Str) -> Str {
+  claim line == "\u{feff}".repeat((line.size - result.size) / 3) + result
+  claim not result.starts_with("\u{feff}")
+
+  var rest = line
+  while rest.strip_prefix("\u{feff}") is some(after) {
+    invariant rest.size <= line.size
+    invariant line == "\u{feff}".repeat((line.size - rest.size) / 3) + rest
+
+    rest = after
+  }
+
+  rest
+}
+
 // Returns none if the line is blank, or only a comment.
 fn parse_line(text: Str, line: Int) -> Entry? {
   claim if succeeds { (result is none) == (words_of(text).size == 0) }
@@ -237,6 +254,7 @@ fn parse_line(text: Str, line: Int) -> Entry? {
   }
 
   claim if succeeds and result is some(entry) { entry.has_no_comma() }
+  claim if succeeds and result is some(entry) { not shows_as_comment(entry.name.char_list()) }
 
   // An editor may show this as two lines, and a comment on the first would hide the second.
   if unicode.trim(text).chars.any(is_line_break) { fail Mistake.odd_line_break(line) }
@@ -272,15 +290,26 @@ fn is_unprintable(char: Char) -> Bool {
   char.is_unsafe_to_print() or char is '\u{2800}' | '\u{fff9}'..='\u{fffc}' | '\u{1d159}'
 }
 
+fn first_visible(word: Str) -> Char? {
+  word.char_list().first_where(char => not unicode.is_default_ignorable(char))
+}
+
 fn read_words(text: Str, line: Int) -> List<Text> {
   claim if succeeds {
     result.size == words_of(text).size and every at, word in result { word == words_of(text)[at] }
   }
 
+  claim if succeeds {
+    every word in result { not shows_as_comment(word.char_list()) }
+  }
+
   var words = List<Text>()
   for word in unicode.words(text) {
     if word.starts_with("#") { break }
-    if word.chars.any(is_unprintable) { fail Mistake.unprintable(line) }
+    if word.chars.any(is_unprintable) or first_visible(word) == '#' {
+      fail Mistake.unprintable(line)
+    }
+
     words.push(word)
   }
 

@@ -80,7 +80,8 @@ test "two names or baselines are refused just if they differ, but look the same"
   (first, second) = (each(spellings(one)), each(spellings(other)))
   is_name = each(false, true)
   text = if is_name {
-    "b proposes y\n{first} proposes x\n{second} proposes x"
+    // They're indented, since a byte-order mark at the start of a line is no part of the name.
+    "b proposes y\n {first} proposes x\n {second} proposes x"
   } else {
     "b proposes y\na proposes {first}\nc proposes {second}"
   }
