@@ -88,12 +88,36 @@ in none of 100 seeds, and twenty did in all 100.
 It exits with 0 after a choice, 1 for separate cores, 2 for a wrong option or roster, and 3 if the
 report or the trace couldn't be written. A closed pipe ends it quietly, with 141.
 
-Every server collects the contact list of everyone that it can reach, in the core or not, so the work
-can grow with the square of the roster's size, times the length of a list. With a few contacts each, a
-core of 1,000 takes about 20 seconds and 350 MB, and one of 2,000 about two minutes and 1.2 GB. A core
-of 400 who all know each other takes 560 MB. Rejecting a roster of 8,000 can take half a minute. Each
-member also collects all the others' fallbacks. In a core of 1,000, two each add about 90 MB, and twenty
-each add about 850 MB.
+## How long it takes
+The work can grow with the cube of the roster's size, even with just a few contacts each. Twice the
+servers can then send nearly eight times the messages, and take more than ten times as long.
+
+Every server collects the contact list of everyone that it can reach, in the core or not. That alone takes
+the square of the size, times the length of a list, and a ring stays near it. But a member that
+finishes long before the others asks them all for their votes, again and again, until they finish too.
+
+These cores were measured with the default options. The servers are numbered from 0, and propose three
+baselines in turn. In the *ring*, each knows the next. In the *tree*, server i knows i − 1, 2i + 1 and
+2i + 2, where they exist. The times and the memory are from one machine.
+
+| Shape | Servers | Messages | Time | Memory |
+|-|-:|-:|-:|-:|
+| ring | 250 | 665,355 | 0.3 s | 16 MB |
+| ring | 500 | 2,772,704 | 2 s | 57 MB |
+| ring | 1,000 | 12,683,865 | 15 s | 270 MB |
+| ring | 2,000 | 54,042,055 | 74 s | 840 MB |
+| tree | 250 | 1,794,334 | 0.6 s | 16 MB |
+| tree | 500 | 12,368,791 | 7 s | 71 MB |
+| tree | 1,000 | 89,206,008 | 78 s | 220 MB |
+| tree | 2,000 | 678,756,234 | 14 minutes | 880 MB |
+
+A core where the founder knows everyone, and each newcomer knows only the one before, is as slow as the
+tree. Without `--trace`, nothing is printed until the end.
+
+Other cores with a few contacts each have taken 350 MB for 1,000, and 1.2 GB for 2,000. A core of 400 who
+all know each other takes 560 MB. Rejecting a roster of 8,000 can take half a minute. Each member also
+collects all the others' fallbacks. In a core of 1,000, two each add about 90 MB, and twenty each add
+about 850 MB.
 
 ## How fallbacks change the choice
 A proposal from more than half of the core always wins. Otherwise the runoff goes to the baseline that
@@ -222,6 +246,8 @@ The proofs don't cover printing, and those about a run stop before its findings 
 - That a run with `--without` prints just what a roster that never mentioned those servers would, plus
   the `Left out:` line, and that a refusal gets the right complaint.
 - That fallbacks change no time and no count of messages.
+- That going from 125 servers to 250 multiplies the messages by at most eight, in five shapes of core,
+  and the table's counts of messages for 250 and 500. Its other figures were measured by hand.
 - That the network delivers just the messages that were sent, once each. It's proved that any
   contact list, vote or choice that it delivers is correct.
 - The words and numbers of the report, every line of which is compared with the model, and those of
