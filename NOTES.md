@@ -45,7 +45,7 @@
 - A server that knows nobody is a core by itself.
 - A server or a proposal may be called `knows`, but a fallback can't. Any of them may be called `or`,
   and after `knows` that word is always a contact.
-- Only `,` counts as a comma, and not another script's. A contact with one is reported as having no line.
+- A contact with a comma is reported as having no line.
 - A server may list itself as a contact, or list a contact twice, and neither changes the choice.
 - A roster is rejected if it's empty, isn't UTF-8 or lists a server twice.
 - A roster gets one complaint. A bad or repeated line comes first, then a name's second spelling, then

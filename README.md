@@ -57,7 +57,7 @@ Fallbacks count as baselines here. A word may have any of those if it's always s
 printed as written. A contact has to be spelled just as its server is, and names are never compared with
 baselines.
 
-Some characters are refused anywhere outside a comment, even in a word that's always spelled the same,
+Some characters are refused in any word outside a comment, even one that's always spelled the same,
 with `there's a character that can't be printed`. They are control characters, direction marks such as
 U+200E, and six blanks: the braille blank (U+2800), U+FFF9 to U+FFFC, and U+1D159. A word that starts
 with invisible characters and then `#` gets the same complaint, since it only looks like a comment.
@@ -66,8 +66,7 @@ The minus sign (U+2212) and all of Unicode's dash punctuation count as the hyphe
 `forge–47`, with an en dash, is a second spelling of `forge-47`, but `forge--47` and `forge47` aren't.
 
 Case is Unicode's, letter for letter: `É` matches `é`, but `ß` doesn't match `ss`, and `é` doesn't
-match `e`. Letters from different alphabets stay different, however alike they look. So a Cyrillic `о`
-in `forge` makes another baseline, and can split a vote with no complaint.
+match `e`.
 
 The Greek iota subscript is an exception, since Unicode makes it both an accent and a case of `ι`. So
 `ᾳ` and `αι` are refused together, as are `ᾴ` and `άι`. But `ᾴ` and `αί` are accepted as two words,
@@ -87,6 +86,15 @@ in none of 100 seeds, and twenty did in all 100.
 
 It exits with 0 after a choice, 1 for separate cores, 2 for a wrong option or roster, and 3 if the
 report or the trace couldn't be written. A closed pipe ends it quietly, with 141.
+
+## What to watch for in a roster
+- **Look-alikes can split a vote, with no complaint.** Turkish dotted and dotless capitals don't match
+  their small letters, so `İzmir` and `izmir` are two baselines, as are `IŞIK` and `ışık`. Another
+  script's comma, as in `forge，`, isn't refused, and makes another baseline. So does a Cyrillic `о` in
+  `forge`, or any other look-alike that isn't named above.
+- **Direction marks are refused,** so a word that's pasted from a right-to-left page may need retyping.
+- **A line that has lost its whole contact list knows nobody,** so that server can become the core, and
+  choose for everyone. That happens if a file is cut short before `knows`, or if you type `#knows b`.
 
 ## How long it takes
 The work can grow with the cube of the roster's size, even with just a few contacts each. Twice the

@@ -341,6 +341,15 @@ test "an unfinished contact list can't make one server the whole core" with scen
   })
 }
 
+test "a line that has lost its whole contact list knows nobody, and can become the core"
+    with scenarios {
+  last = each("c proposes y", "c proposes y #knows a")
+  with_tool(() => {
+    expect run_command("", input: "a proposes x knows b\nb proposes x knows c\n{last}").stdout
+      .ends_with("Core: c\nProposals in the core: y (1)\nChoice: y\n")
+  })
+}
+
 test "a fallback that's missing or has a second spelling exits with 2" with scenarios {
   with_tool(() => {
     expect run_command("", input: "a proposes x or y knows b\nb proposes y or knows a\n")

@@ -147,6 +147,9 @@ test is_refused {
   "İ", "i"                    => false
   "ı", "I"                    => false
   "forge", "f\u{43e}rge"      => false  // That's a Cyrillic o.
+  "İzmir", "izmir"            => false
+  "IŞIK", "ışık"              => false
+  "forge", "forge\u{ff0c}"    => false  // That's a full-width comma.
   "a-b", "a_b"                => false
   "a-b", "a\u{ad}b"           => false  // A soft hyphen is invisible, and no dash.
   "a-b", "a\u{2043}b"         => false  // Nor is a hyphen bullet.
