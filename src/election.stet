@@ -197,7 +197,7 @@ pub fn Election.count(edit self, voter: Id, vote: Vote) -> Majority? {
     heard = offers_heard(@poll, @fallbacks)
     prove heard == offers(@roster)
     leader = runoff.leader(heard)
-    prove is_winner(@roster, leader)
+    prove is_winner(@roster, leader)  // It has heard every offer, so its leader is the true one.
     @runoff_vote = leader
     @poll = Poll.new(@poll.members)
     @fallbacks = Map()

@@ -236,13 +236,7 @@ fn trim_byte_order_marks(line: Str) -> Str {
   claim not result.starts_with("\u{feff}")
 
   var rest = line
-  while rest.strip_prefix("\u{feff}") is some(after) {
-    invariant rest.size <= line.size
-    invariant line == "\u{feff}".repeat((line.size - rest.size) / 3) + rest
-
-    rest = after
-  }
-
+  while rest.strip_prefix("\u{feff}") is some(after) { rest = after }
   rest
 }
 

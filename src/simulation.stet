@@ -59,6 +59,7 @@ pub fn run(community: Community, conditions: Conditions, observe: fn(Int, Happen
       if has_majority(roster, baseline) { finding.decision.baseline == baseline }
     }
   } by {
+    // A majority's proposal is a winner, and there's only one.
     election.majority_wins(roster, baseline)
     election.one_winner(roster, baseline, finding.decision.baseline)
   }
