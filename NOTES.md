@@ -49,8 +49,8 @@
 - A server may list itself as a contact, or list a contact twice, and neither changes the choice.
 - A roster is rejected if it's empty, isn't UTF-8 or lists a server twice.
 - A roster gets one complaint. A bad or repeated line comes first, then a name's second spelling, then
-  a baseline's, in reading order, and then a contact that has no line. Within a line, a wrong shape comes
-  before a comma, and a comma before a repeated name.
+  a baseline's, in reading order, and then a contact that has no line. Within a line, an odd line break comes
+  first, then a character that can't be printed, a wrong shape, a comma, and last a repeated name.
 - `--without` is checked after the whole roster, and before the cores. The first name that has no line
   comes first, then leaving no servers, and then the first server in the roster that's left knowing
   nobody else.

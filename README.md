@@ -193,9 +193,9 @@ These hold for every roster, and for any delays and restarts.
 blank or a comment, with just the name, the proposal, the fallbacks and the contacts written there. A
 server knows nobody only if its line has no contact list. No two servers have the same name, no name or
 baseline has a comma, and no two names, or two baselines, differ only by case, or only by their kind of
-dash. No name starts with `#`, even after invisible characters, so a line that shows as a comment is never
-a server. The proof takes lines, words, case and dash punctuation as the library defines them, and
-"invisible" to mean what Unicode calls "default ignorable".
+dash. No name starts with `#`, even after invisible characters, so those can't make a server of a line
+that's commented out. The proof takes lines, words, case and dash punctuation as the library defines
+them, and "invisible" to mean what Unicode calls "default ignorable".
 
 **Leaving servers out.** No server that `--without` names is in the roster that's simulated, and every
 message is between two servers of that roster. The others keep their order, their proposals, their
@@ -247,8 +247,8 @@ The proofs don't cover printing, and those about a run stop before its findings 
 - That a well-formed roster is read without a complaint, and that a bad one gets the right complaint.
 - That a roster means what it looks like: any kind of space separates words, an odd line break hides no
   server, and two spellings that differ by invisible characters or how an accent was typed are refused,
-  as is any mix of those, case and dashes. Only the characters that Unicode calls "default ignorable" count as
-  invisible.
+  as is any mix of those, case and dashes. Only the characters that Unicode calls "default ignorable"
+  count as invisible.
 - That direction marks and the six blanks are refused outside a comment, and so is a baseline that
   starts with invisible characters and then `#`.
 - That a run with `--without` prints just what a roster that never mentioned those servers would, plus
