@@ -1,15 +1,11 @@
 // These tests run the real main on a simulated machine.
 import server/scenarios { CommandResult, run_command, start_command, write_file }
+import ./command { bad_input, modders, pair, steady, steady_run, with_tool }
 import ./model
 
-const pair = "a proposes x knows b\nb proposes x knows a\n"
-
-fn with_tool(scene: fn()) {
-  scenarios.run(main, autostart: false, files: [("pair", pair)], scene)
-}
-
-// Every message takes 1 ms, so these times can be followed by hand.
 const trio = "a proposes x knows b\nb proposes y knows a\nc proposes z knows b\n"
+
+// What a steady run prints for it.
 const trio_report = """
   a is in the core
     found b
@@ -32,8 +28,7 @@ const trio_report = """
 
 test "reports everyone's discoveries and the choice" with scenarios {
   with_tool(() => {
-    expect run_command("--max-delay 1 --restarts 0", input: trio)
-      == CommandResult { stdout: trio_report }
+    expect run_command(steady, input: trio) == CommandResult { stdout: trio_report }
     expect run_command("", input: "a proposes x").stdout.starts_with(
       "a is in the core\n  found no other server\n  chose x at 0 ms, on 1 of 1 votes in the first round\n"
     )
@@ -49,7 +44,7 @@ test "a server's restarts are reported, and its decision dates from before them"
 
 test "a trace comes before the report, and doesn't change the run" with scenarios {
   with_tool(() => {
-    traced = run_command("--max-delay 1 --restarts 0 --trace", input: trio).stdout
+    traced = run_command("{steady} --trace", input: trio).stdout
     expect traced.starts_with("     1 ms  a -> b: who do you know?\n")
     expect traced.contains("     2 ms  b -> a: I know a\n")
     expect traced.contains("     3 ms  a -> b: what's your vote in the first round?\n")
@@ -65,8 +60,6 @@ test "a trace comes before the report, and doesn't change the run" with scenario
     }
   })
 }
-
-const modders: [u8] = embed "../examples/modders.txt"
 
 test "the core's majority wins, though most servers want something else" with scenarios {
   with_tool(() => {
@@ -142,10 +135,6 @@ test "it rejects just what the model does, and names the same cores" (sketches: 
       }
     }
   })
-}
-
-fn bad_input(message: Str) -> CommandResult {
-  CommandResult { exit_code: 2, stderr: "strangers: {message}\n" }
 }
 
 test "a roster that can't be read exits with 2" with scenarios {
@@ -244,9 +233,7 @@ test "a word that's always spelled the same keeps its dash" with scenarios {
     Choice: forge\u{2013}47
 
     """
-  with_tool(() => {
-    expect run_command("--restarts 0 --max-delay 1", input: input) == CommandResult { stdout }
-  })
+  expect steady_run(input) == CommandResult { stdout }
 }
 
 test "a blank character can't split a majority" with scenarios {
@@ -277,9 +264,7 @@ test "joining two files doesn't bring back a server that was commented out" with
     Choice: x
 
     """
-  with_tool(() => {
-    expect run_command("--restarts 0 --max-delay 1", input: input) == CommandResult { stdout }
-  })
+  expect steady_run(input) == CommandResult { stdout }
 }
 
 test "a zero-width space can't bring back a server that was commented out" with scenarios {
@@ -302,10 +287,7 @@ test "a word keeps its capitals, and a name isn't compared with a baseline" with
     Choice: forge
 
     """
-  with_tool(() => {
-    expect run_command("--restarts 0 --max-delay 1", input: "Forge proposes forge knows Forge #b\n")
-      == CommandResult { stdout }
-  })
+  expect steady_run("Forge proposes forge knows Forge #b\n") == CommandResult { stdout }
 }
 
 test "an accent makes another baseline, and a contact may be called knows" with scenarios {
@@ -325,9 +307,7 @@ test "an accent makes another baseline, and a contact may be called knows" with 
     Choice: Cafe
 
     """
-  with_tool(() => {
-    expect run_command("--restarts 0 --max-delay 1", input: input) == CommandResult { stdout }
-  })
+  expect steady_run(input) == CommandResult { stdout }
 }
 
 test "an unfinished contact list can't make one server the whole core" with scenarios {
@@ -404,7 +384,7 @@ test "the runoff goes to the proposal that the most members can run" with scenar
     """
   with_tool(() => {
     write_file("fallbacks", fallbacks)
-    expect run_command("fallbacks --restarts 0 --max-delay 1") == CommandResult { stdout }
+    expect run_command("fallbacks {steady}") == CommandResult { stdout }
   })
 }
 
@@ -435,9 +415,7 @@ test "a majority wins, though more can run another proposal" with scenarios {
     Choice: x
 
     """
-  with_tool(() => {
-    expect run_command("--restarts 0 --max-delay 1", input: input) == CommandResult { stdout }
-  })
+  expect steady_run(input) == CommandResult { stdout }
 }
 
 test "a repeated fallback counts once, and a tie goes to the one that more proposed"
@@ -478,9 +456,7 @@ test "a repeated fallback counts once, and a tie goes to the one that more propo
     Choice: z
 
     """
-  with_tool(() => {
-    expect run_command("--restarts 0 --max-delay 1", input: input) == CommandResult { stdout }
-  })
+  expect steady_run(input) == CommandResult { stdout }
 }
 
 test "the trace shows fallbacks in the first round only" with scenarios {
@@ -526,10 +502,7 @@ test "the trace shows fallbacks in the first round only" with scenarios {
     Choice: y
 
     """
-  with_tool(() => {
-    expect run_command("--restarts 0 --max-delay 1 --trace", input: input)
-      == CommandResult { stdout }
-  })
+  expect steady_run(input, "--trace") == CommandResult { stdout }
 }
 
 test "fallbacks outside the core have no say, but are reported" with scenarios {
@@ -564,9 +537,7 @@ test "fallbacks outside the core have no say, but are reported" with scenarios {
     Choice: x
 
     """
-  with_tool(() => {
-    expect run_command("--restarts 0 --max-delay 1", input: input) == CommandResult { stdout }
-  })
+  expect steady_run(input) == CommandResult { stdout }
 }
 
 test "a server that's left out has no vote" with scenarios {
@@ -598,8 +569,7 @@ test "a server that's left out has no vote" with scenarios {
     """
   with_tool(() => {
     write_file("roster.txt", input)
-    expect run_command("roster.txt --without birch --restarts 0 --max-delay 1")
-      == CommandResult { stdout }
+    expect run_command("roster.txt --without birch {steady}") == CommandResult { stdout }
   })
 }
 
@@ -635,10 +605,7 @@ test "leaving out the whole core lets another be found" with scenarios {
     Choice: quilt-23
 
     """
-  with_tool(() => {
-    expect run_command("--without oak --restarts 0 --max-delay 1", input: input)
-      == CommandResult { stdout }
-  })
+  expect steady_run(input, "--without oak") == CommandResult { stdout }
 }
 
 test "the report names those left out once each, in the roster's order, and ignores their fallbacks"
@@ -670,12 +637,8 @@ test "the report names those left out once each, in the roster's order, and igno
     Choice: fabric-15
 
     """
-  with_tool(() => {
-    expect run_command(
-      "--without fern --without birch --without fern --restarts 0 --max-delay 1",
-      input: input,
-    ) == CommandResult { stdout }
-  })
+  expect steady_run(input, "--without fern --without birch --without fern")
+    == CommandResult { stdout }
 }
 
 test "a server that's left out is never restarted, nor listed as unable to run the choice"
@@ -762,10 +725,7 @@ test "the trace never mentions a server that's left out" with scenarios {
     Choice: forge-47
 
     """
-  with_tool(() => {
-    expect run_command("--without birch --restarts 0 --max-delay 1 --trace", input: input)
-      == CommandResult { stdout }
-  })
+  expect steady_run(input, "--without birch --trace") == CommandResult { stdout }
 }
 
 test "a name that has no line is refused, and so is leaving out every server" with scenarios {
@@ -839,10 +799,7 @@ test "a server whose line names only itself is still a core by itself" with scen
     Choice: x
 
     """
-  with_tool(() => {
-    expect run_command("--without z --restarts 0 --max-delay 1", input: input)
-      == CommandResult { stdout }
-  })
+  expect steady_run(input, "--without z") == CommandResult { stdout }
 }
 
 test "leaving a server out can join two cores, or split one" with scenarios {
