@@ -1,6 +1,7 @@
 // These tests run the real main on a simulated machine.
 import server/scenarios { CommandResult, run_command, start_command, write_file }
 import ./command { bad_input, modders, pair, steady, steady_run, with_tool }
+import ./mistake { malformed, respelled, unprintable }
 import ./model
 
 const trio = "a proposes x knows b\nb proposes y knows a\nc proposes z knows b\n"
@@ -156,8 +157,7 @@ test "a capital letter can't split a majority" with scenarios {
     e proposes fabric-15 knows a
     """
   with_tool(() => {
-    expect run_command("", input: five)
-      == bad_input("line 2: Forge-47 looks like a word on line 1, but its characters differ")
+    expect run_command("", input: five) == bad_input(respelled(2, "Forge-47", 1))
   })
 }
 
@@ -168,16 +168,14 @@ test "a capital letter can't give a server two votes" with scenarios {
     Alder proposes x knows alder
     """
   with_tool(() => {
-    expect run_command("", input: twice)
-      == bad_input("line 3: Alder looks like a word on line 1, but its characters differ")
+    expect run_command("", input: twice) == bad_input(respelled(3, "Alder", 1))
   })
 }
 
 test "a second spelling is refused outside the core too, and in a contact" with scenarios {
   outside = "a proposes café\n# b is outside the core\nb proposes CAFE\u{301} knows a\n"
   with_tool(() => {
-    expect run_command("", input: outside)
-      == bad_input("line 3: CAFE\u{301} looks like a word on line 1, but its characters differ")
+    expect run_command("", input: outside) == bad_input(respelled(3, "CAFE\u{301}", 1))
     expect run_command("", input: "alder proposes x knows Birch\nbirch proposes x knows alder\n")
       == bad_input("line 1: the contact Birch has no line of its own")
   })
@@ -191,8 +189,7 @@ test "a word processor's hyphen can't split a majority" with scenarios {
     c proposes fabric knows a
     """
   with_tool(() => {
-    expect run_command("", input: input)
-      == bad_input("line 2: forge{dash}47 looks like a word on line 1, but its characters differ")
+    expect run_command("", input: input) == bad_input(respelled(2, "forge{dash}47", 1))
   })
 }
 
@@ -203,8 +200,7 @@ test "a name is spelled one way, in its dashes and its case together" with scena
     Old\u{2212}Oak proposes y knows b
     """
   with_tool(() => {
-    expect run_command("", input: input)
-      == bad_input("line 3: Old\u{2212}Oak looks like a word on line 1, but its characters differ")
+    expect run_command("", input: input) == bad_input(respelled(3, "Old\u{2212}Oak", 1))
   })
 }
 
@@ -239,8 +235,7 @@ test "a word that's always spelled the same keeps its dash" with scenarios {
 test "a blank character can't split a majority" with scenarios {
   input = "a proposes forge knows b\nb proposes forge\u{2800} knows c\nc proposes fabric knows a\n"
   with_tool(() => {
-    expect run_command("", input: input)
-      == bad_input("line 2: there's a character that can't be printed")
+    expect run_command("", input: input) == bad_input(unprintable(2))
   })
 }
 
@@ -270,8 +265,7 @@ test "joining two files doesn't bring back a server that was commented out" with
 test "a zero-width space can't bring back a server that was commented out" with scenarios {
   input = "a proposes x knows c\n\u{200b}#b proposes y knows a\nc proposes x\n"
   with_tool(() => {
-    expect run_command("", input: input)
-      == bad_input("line 2: there's a character that can't be printed")
+    expect run_command("", input: input) == bad_input(unprintable(2))
   })
 }
 
@@ -314,10 +308,8 @@ test "an unfinished contact list can't make one server the whole core" with scen
   unfinished = each("a proposes x knows #b\n", "a proposes x knows\n")
   others = "b proposes y knows c\nc proposes y knows a\n"
   with_tool(() => {
-    expect run_command("", input: "{unfinished}{others}")
-      == bad_input("line 1: expected NAME proposes BASELINE [or BASELINE]... [knows NAME...]")
-    expect run_command("", input: "{others}{unfinished}")
-      == bad_input("line 3: expected NAME proposes BASELINE [or BASELINE]... [knows NAME...]")
+    expect run_command("", input: "{unfinished}{others}") == bad_input(malformed(1))
+    expect run_command("", input: "{others}{unfinished}") == bad_input(malformed(3))
   })
 }
 
@@ -333,9 +325,9 @@ test "a line that has lost its whole contact list knows nobody, and can become t
 test "a fallback that's missing or has a second spelling exits with 2" with scenarios {
   with_tool(() => {
     expect run_command("", input: "a proposes x or y knows b\nb proposes y or knows a\n")
-      == bad_input("line 2: expected NAME proposes BASELINE [or BASELINE]... [knows NAME...]")
+      == bad_input(malformed(2))
     expect run_command("", input: "a proposes x or Quilt-23 knows b\nb proposes quilt-23 knows a\n")
-      == bad_input("line 2: quilt-23 looks like a word on line 1, but its characters differ")
+      == bad_input(respelled(2, "quilt-23", 1))
   })
 }
 
@@ -751,7 +743,7 @@ test "a mistake is reported first, even on the line of a server that's left out"
     """
   with_tool(() => {
     expect run_command("--without oak --without birch", input: input)
-      == bad_input("line 3: Forge-47 looks like a word on line 2, but its characters differ")
+      == bad_input(respelled(3, "Forge-47", 2))
     expect run_command("--without b", input: "a proposes x\nb proposes x knows c")
       == bad_input("line 2: the contact c has no line of its own")
   })

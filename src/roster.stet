@@ -3,6 +3,7 @@
 //
 //     alder proposes forge-47 or quilt-23 knows birch cedar
 import unicode
+import ./mistake { Mistake }
 
 // A server's address, which is its position in the roster.
 pub type Id = Size
@@ -73,31 +74,6 @@ spec fn match_but_for_dashes(one: [Char], other: [Char]) -> Bool {
 
 spec fn is_dash(char: Char) -> Bool {
   char == '\u{2212}' or unicode.category(char) == :dash_punctuation
-}
-
-pub type Mistake =
-  | no_servers
-  | odd_line_break(line: Int)
-  | unprintable(line: Int)
-  | malformed(line: Int)
-  | comma(line: Int, word: Text)
-  | listed_twice(line: Int, name: Text)
-  | look_alike(line: Int, word: Text, earlier_line: Int)
-  | unknown_contact(line: Int, name: Text)
-
-pub fn Mistake.message(self) -> Text {
-  match self {
-    :no_servers => "the roster lists no servers"
-    :odd_line_break(line) => "line {line}: there's a line break that isn't LF or CR LF"
-    :unprintable(line) => "line {line}: there's a character that can't be printed"
-    :malformed(line) =>
-      "line {line}: expected NAME proposes BASELINE [or BASELINE]... [knows NAME...]"
-    :comma(line, word) => "line {line}: {word} has a comma in it"
-    :listed_twice(line, name) => "line {line}: {name} is already listed"
-    :look_alike(line, word, earlier_line) =>
-      "line {line}: {word} looks like a word on line {earlier_line}, but its characters differ"
-    :unknown_contact(line, name) => "line {line}: the contact {name} has no line of its own"
-  }
 }
 
 // A line whose contacts are still names, since they may be listed further down.

@@ -1,4 +1,5 @@
 import sim
+import ./mistake { complaint, malformed, respelled, unprintable }
 import ./model
 
 test "a roster reads back as it was written" (sketches: model.Sketches) {
@@ -87,8 +88,7 @@ test "two names or baselines are refused just if they differ, but look the same"
   }
 
   if one == other and first != second {
-    expect complaint(text)
-      == "line 3: {second} looks like a word on line 2, but its characters differ"
+    expect complaint(text) == respelled(3, second, 2)
   } else if is_name and first == second {
     expect complaint(text) == "line 3: {second} is already listed"
   } else {
@@ -101,7 +101,7 @@ fn is_refused(first: Str, second: Str) -> Bool {
   answer = complaint("a proposes {first}\nb proposes {second}")
   expect complaint("{first} proposes x\n{second} proposes x") == answer
   if answer == "accepted" { return false }
-  expect answer == "line 2: {second} looks like a word on line 1, but its characters differ"
+  expect answer == respelled(2, second, 1)
   true
 }
 
@@ -323,10 +323,6 @@ test "a line with a comma is reported in its turn, as any bad line is" {
   expect complaint("a proposes x\na proposes x\nb proposes y,") == "line 2: a is already listed"
 }
 
-fn respelled(line: Int, word: Str, earlier_line: Int) -> Text {
-  "line {line}: {word} looks like a word on line {earlier_line}, but its characters differ"
-}
-
 test "proposals and fallbacks are spelled one way between them, in reading order" {
   expect complaint("a proposes x or X") == respelled(1, "X", 1)
   expect complaint("a proposes x or é or e\u{301}") == respelled(1, "e\u{301}", 1)
@@ -336,17 +332,6 @@ test "proposals and fallbacks are spelled one way between them, in reading order
   expect complaint("a proposes x or A") == "accepted"
 }
 
-fn complaint(text: Str) -> Text {
-  _ = Roster.parse(text) catch mistake { return mistake.message() }
-  "accepted"
-}
-
-fn malformed(line: Int) -> Text {
-  "line {line}: expected NAME proposes BASELINE [or BASELINE]... [knows NAME...]"
-}
-
-fn unprintable(line: Int) -> Text { "line {line}: there's a character that can't be printed" }
-
 test complaint {
   ""                            => "the roster lists no servers"
   "# nobody\n"                  => "the roster lists no servers"
@@ -355,9 +340,9 @@ test complaint {
   "a knows b"                   => malformed(1)
   "a proposes x\na proposes y"  => "line 2: a is already listed"
   "a proposes x knows A"        => "line 1: the contact A has no line of its own"
-  "a proposes \u{1b}[2J"        => "line 1: there's a character that can't be printed"
-  "\u{7}a proposes x"           => "line 1: there's a character that can't be printed"
-  "\na proposes x knows \u{7}"  => "line 2: there's a character that can't be printed"
+  "a proposes \u{1b}[2J"        => unprintable(1)
+  "\u{7}a proposes x"           => unprintable(1)
+  "\na proposes x knows \u{7}"  => unprintable(2)
   "#\n\na proposes x knows a b" => "line 3: the contact b has no line of its own"
   "a proposes x\r\r\n\u{c}\n"   => "accepted"
   "a proposes x likes a"        => malformed(1)
@@ -366,9 +351,8 @@ test complaint {
 test "a bad line is reported first, then a name's spelling, a baseline's and a missing contact" {
   start = "a proposes x knows z\nb proposes X\n"
   expect complaint(start + "A proposes x\nb proposes x") == "line 4: b is already listed"
-  expect complaint(start + "A proposes x")
-    == "line 3: A looks like a word on line 1, but its characters differ"
-  expect complaint(start) == "line 2: X looks like a word on line 1, but its characters differ"
+  expect complaint(start + "A proposes x") == respelled(3, "A", 1)
+  expect complaint(start) == respelled(2, "X", 1)
 }
 
 test "a comment can't hide a server behind a lone CR" {
@@ -386,7 +370,7 @@ test "a no-break space separates words as a space does" {
 
 test "a zero-width space can't split a majority" {
   expect complaint("a proposes y knows b\nb proposes y\u{200b} knows c\nc proposes x knows a")
-    == "line 2: y\u{200b} looks like a word on line 1, but its characters differ"
+    == respelled(2, "y\u{200b}", 1)
 }
 
 test "leaving servers out gives the roster that never mentioned them" (
