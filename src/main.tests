@@ -62,12 +62,94 @@ test "a trace comes before the report, and doesn't change the run" with scenario
   })
 }
 
+test "the trace shows a restart, and the messages that it loses" with scenarios {
+  input = "a proposes x\nb proposes y knows a\n"
+  stdout = """
+         1 ms  b -> a: who do you know?
+         4 ms  a -> b: I know nobody
+         6 ms  a goes down
+         6 ms  b -> a: what was chosen? (lost)
+        10 ms  b -> a: what was chosen? (lost)
+        14 ms  a comes back
+        15 ms  b -> a: what was chosen?
+        17 ms  a -> b: x was chosen
+
+    a is in the core
+      found no other server
+      chose x at 0 ms, on 1 of 1 votes in the first round
+      restarted 1 time
+
+    b is outside the core: it reaches a, which can't reach it
+      found a
+      chose x at 17 ms, as told by a
+
+    Messages: 6 sent, 2 lost to a server that was down
+    Core: a
+    Proposals in the core: x (1)
+    Choice: x
+
+    """
+  with_tool(() => {
+    expect run_command("--seed 4 --restarts 1 --max-delay 3 --trace", input: input)
+      == CommandResult { stdout }
+  })
+}
+
 test "the core's majority wins, though most servers want something else" with scenarios {
   with_tool(() => {
     write_file("modders", modders)
     expect run_command("modders").stdout.ends_with(
       "Proposals in the core: forge-47 (3), fabric-15 (1), quilt-23 (1)\nChoice: forge-47\n"
     )
+  })
+}
+
+test "the README's example gives this whole report with the default options" with scenarios {
+  stdout = """
+    alder is in the core
+      found birch, cedar, dogwood, elm
+      chose forge-47 at 1330 ms, on 3 of 5 votes in the first round
+      restarted 1 time
+
+    birch is in the core
+      found alder, cedar, dogwood, elm
+      chose forge-47 at 1278 ms, on 3 of 5 votes in the first round
+
+    cedar is in the core
+      found alder, birch, dogwood, elm
+      chose forge-47 at 1305 ms, on 3 of 5 votes in the first round
+
+    dogwood is in the core
+      found alder, birch, cedar, elm
+      chose forge-47 at 1363 ms, on 3 of 5 votes in the first round
+
+    elm is in the core
+      found alder, birch, cedar, dogwood
+      chose forge-47 at 1166 ms, on 3 of 5 votes in the first round
+      restarted 1 time
+
+    fern is outside the core: it reaches alder, which can't reach it
+      found alder, birch, cedar, dogwood, elm, gorse
+      chose forge-47 at 1518 ms, as told by gorse
+
+    gorse is outside the core: it reaches alder, which can't reach it
+      found alder, birch, cedar, dogwood, elm, fern
+      chose forge-47 at 1326 ms, as told by elm
+      restarted 1 time
+
+    heather is outside the core: it reaches alder, which can't reach it
+      found alder, birch, cedar, dogwood, elm, fern, gorse
+      chose forge-47 at 1767 ms, as told by fern
+
+    Messages: 219 sent, 20 lost to a server that was down
+    Core: alder, birch, cedar, dogwood, elm
+    Proposals in the core: forge-47 (3), fabric-15 (1), quilt-23 (1)
+    Choice: forge-47
+
+    """
+  with_tool(() => {
+    write_file("modders", modders)
+    expect run_command("modders") == CommandResult { stdout }
   })
 }
 
@@ -118,6 +200,23 @@ test "a third core and a fourth are named too" with scenarios {
   })
 }
 
+test "the cores are named in the order of their first members" with scenarios {
+  input = """
+    bridge proposes x knows d a e
+    a proposes x knows c
+    b proposes y knows d
+    c proposes x knows a
+    d proposes y knows b
+    e proposes z
+    """
+  with_tool(() => {
+    expect run_command("", input: input) == CommandResult {
+      exit_code: 1,
+      stderr: "strangers: the contact lists produce 3 separate cores: \{a, c} and \{b, d} and \{e}\n",
+    }
+  })
+}
+
 test "it rejects just what the model does, and names the same cores" (sketches: model.Sketches)
     with scenarios {
   listings = model.listings_of(sketches)
@@ -145,6 +244,49 @@ test "a roster that can't be read exits with 2" with scenarios {
     expect run_command("missing") == bad_input("\"missing\": no such file or folder")
     expect run_command("", input: "a proposes x knows b")
       == bad_input("line 1: the contact b has no line of its own")
+  })
+}
+
+test "comments, odd spaces and CR LF change nothing in a run" with scenarios {
+  input = "# versions\r\n\r\na\tproposes 1.9\u{a0}knows b # first\r\n  b proposes 1.10 knows a"
+  stdout = """
+    a is in the core
+      found b
+      chose 1.10 at 6 ms, on 2 of 2 votes in the runoff
+
+    b is in the core
+      found a
+      chose 1.10 at 6 ms, on 2 of 2 votes in the runoff
+
+    Messages: 20 sent, 0 lost to a server that was down
+    Core: a, b
+    Proposals in the core: 1.10 (1), 1.9 (1)
+    Choice: 1.10
+
+    """
+  expect steady_run(input) == CommandResult { stdout }
+}
+
+test "a lone CR is refused within a line, but not at its end" with scenarios {
+  input = "a proposes x\r\r\nb proposes y knows a # note\rc proposes y knows a\n"
+  with_tool(() => {
+    expect run_command("", input: input)
+      == bad_input("line 2: there's a line break that isn't LF or CR LF")
+  })
+}
+
+test "a roster with several mistakes gets one complaint" with scenarios {
+  input = "a proposes x knows z\nA proposes X\na proposes y\nb proposes y,\n"
+  with_tool(() => {
+    expect run_command("", input: input) == bad_input("line 3: a is already listed")
+  })
+}
+
+test "an iota subscript matches its letter, even with an accent after it" with scenarios {
+  (subscript, letter) = ("α\u{345}\u{301}", "αι\u{301}")
+  with_tool(() => {
+    expect run_command("", input: "a proposes {subscript} knows b\nb proposes {letter} knows a\n")
+      == bad_input(respelled(2, letter, 1))
   })
 }
 
