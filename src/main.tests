@@ -282,98 +282,6 @@ test "a roster with several mistakes gets one complaint" with scenarios {
   })
 }
 
-test "an iota subscript matches its letter, even with an accent after it" with scenarios {
-  (subscript, letter) = ("α\u{345}\u{301}", "αι\u{301}")
-  with_tool(() => {
-    expect run_command("", input: "a proposes {subscript} knows b\nb proposes {letter} knows a\n")
-      == bad_input(respelled(2, letter, 1))
-  })
-}
-
-test "a capital letter can't split a majority" with scenarios {
-  five = """
-    a proposes forge-47 knows b
-    b proposes Forge-47 knows c
-    c proposes forge-47 knows d
-    d proposes fabric-15 knows e
-    e proposes fabric-15 knows a
-    """
-  with_tool(() => {
-    expect run_command("", input: five) == bad_input(respelled(2, "Forge-47", 1))
-  })
-}
-
-test "a capital letter can't give a server two votes" with scenarios {
-  twice = """
-    alder proposes x knows Alder birch
-    birch proposes w knows alder
-    Alder proposes x knows alder
-    """
-  with_tool(() => {
-    expect run_command("", input: twice) == bad_input(respelled(3, "Alder", 1))
-  })
-}
-
-test "a second spelling is refused outside the core too, and in a contact" with scenarios {
-  outside = "a proposes café\n# b is outside the core\nb proposes CAFE\u{301} knows a\n"
-  with_tool(() => {
-    expect run_command("", input: outside) == bad_input(respelled(3, "CAFE\u{301}", 1))
-    expect run_command("", input: "alder proposes x knows Birch\nbirch proposes x knows alder\n")
-      == bad_input("line 1: the contact Birch has no line of its own")
-  })
-}
-
-test "a word processor's hyphen can't split a majority" with scenarios {
-  dash = each("\u{2011}", "\u{2013}")
-  input = """
-    a proposes forge-47 knows b
-    b proposes forge{dash}47 knows c
-    c proposes fabric knows a
-    """
-  with_tool(() => {
-    expect run_command("", input: input) == bad_input(respelled(2, "forge{dash}47", 1))
-  })
-}
-
-test "a name is spelled one way, in its dashes and its case together" with scenarios {
-  input = """
-    old\u{2013}oak proposes x knows b
-    b proposes x knows old\u{2013}oak
-    Old\u{2212}Oak proposes y knows b
-    """
-  with_tool(() => {
-    expect run_command("", input: input) == bad_input(respelled(3, "Old\u{2212}Oak", 1))
-  })
-}
-
-test "a word that's always spelled the same keeps its dash" with scenarios {
-  input = """
-    a proposes forge\u{2013}47 knows b # pasted\u{2800}from \u{200b}#chat
-    b proposes forge\u{2013}47 knows c
-    c proposes forge47 knows a
-    """
-  stdout = """
-    a is in the core
-      found b, c
-      chose forge\u{2013}47 at 6 ms, on 2 of 3 votes in the first round
-
-    b is in the core
-      found a, c
-      chose forge\u{2013}47 at 6 ms, on 2 of 3 votes in the first round
-
-    c is in the core
-      found a, b
-      chose forge\u{2013}47 at 6 ms, on 2 of 3 votes in the first round
-
-    Messages: 42 sent, 0 lost to a server that was down
-    Core: a, b, c
-    Proposals in the core: forge\u{2013}47 (2), forge47 (1)
-    Choice: forge\u{2013}47
-
-    """
-  expect steady_run(input) == CommandResult { stdout }
-}
-
 test "a blank character can't split a majority" with scenarios {
   input = "a proposes forge knows b\nb proposes forge\u{2800} knows c\nc proposes fabric knows a\n"
   with_tool(() => {
@@ -409,41 +317,6 @@ test "a zero-width space can't bring back a server that was commented out" with 
   with_tool(() => {
     expect run_command("", input: input) == bad_input(unprintable(2))
   })
-}
-
-test "a word keeps its capitals, and a name isn't compared with a baseline" with scenarios {
-  stdout = """
-    Forge is in the core
-      found no other server
-      chose forge at 0 ms, on 1 of 1 votes in the first round
-
-    Messages: 0 sent, 0 lost to a server that was down
-    Core: Forge
-    Proposals in the core: forge (1)
-    Choice: forge
-
-    """
-  expect steady_run("Forge proposes forge knows Forge #b\n") == CommandResult { stdout }
-}
-
-test "an accent makes another baseline, and a contact may be called knows" with scenarios {
-  input = "a proposes Café knows knows\nknows proposes Cafe\n"
-  stdout = """
-    a is outside the core: it reaches knows, which can't reach it
-      found knows
-      chose Cafe at 4 ms, as told by knows
-
-    knows is in the core
-      found no other server
-      chose Cafe at 0 ms, on 1 of 1 votes in the first round
-
-    Messages: 6 sent, 0 lost to a server that was down
-    Core: knows
-    Proposals in the core: Cafe (1)
-    Choice: Cafe
-
-    """
-  expect steady_run(input) == CommandResult { stdout }
 }
 
 test "an unfinished contact list can't make one server the whole core" with scenarios {

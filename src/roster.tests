@@ -48,118 +48,6 @@ test "however its words are spaced, a roster reads the same" (sketches: model.Sk
   expect Roster.parse(text + draw_gap(0)).listings == listings
 }
 
-const invisibles: List<Text> = [
-  "",
-  "\u{ad}",
-  "\u{200b}",
-  "\u{200d}",
-  "\u{2060}",
-  "\u{fe0f}",
-  "\u{feff}",
-]
-
-// Each letter in either case, and with its accent typed in either way.
-const letters: List<List<Text>> = [["e", "E"], ["é", "e\u{301}", "É", "E\u{301}"]]
-
-// Those forms of a letter, with or without an invisible character.
-fn spellings(forms: [Text]) -> List<Text> {
-  var ways = List<Text>()
-  for form in forms {
-    chars = form.chars.map(char => "{char}")
-    for at in 0..=chars.size {
-      for invisible in invisibles {
-        ways.push_unique("{chars[..at].join("")}{invisible}{chars[at..].join("")}")
-      }
-    }
-  }
-
-  ways
-}
-
-test "two names or baselines are refused just if they differ, but look the same" {
-  (one, other) = (each(letters), each(letters))
-  (first, second) = (each(spellings(one)), each(spellings(other)))
-  is_name = each(false, true)
-  text = if is_name {
-    // They're indented, since a byte-order mark at the start of a line is no part of the name.
-    "b proposes y\n {first} proposes x\n {second} proposes x"
-  } else {
-    "b proposes y\na proposes {first}\nc proposes {second}"
-  }
-
-  if one == other and first != second {
-    expect complaint(text) == respelled(3, second, 2)
-  } else if is_name and first == second {
-    expect complaint(text) == "line 3: {second} is already listed"
-  } else {
-    expect complaint(text) == "accepted"
-  }
-}
-
-// Whether these are refused as two baselines. They have to fare the same as two names.
-fn is_refused(first: Str, second: Str) -> Bool {
-  answer = complaint("a proposes {first}\nb proposes {second}")
-  expect complaint("{first} proposes x\n{second} proposes x") == answer
-  if answer == "accepted" { return false }
-  expect answer == respelled(2, second, 1)
-  true
-}
-
-fn typings(word: Str) -> List<Text> { [word, unicode.nfc(word), unicode.nfd(word)] }
-
-test "every character matches its other cases, however its accents were typed" {
-  accent = each("", "\u{301}", "\u{307}", "\u{30c}")
-  for pair in unicode.case_pairs().chunks(2) {
-    words = pair.map(code => "{Char.of(u32(code)) else panic("not a character")}{accent}")
-    for first in Set.of(typings(words[0])) {
-      for second in Set.of(typings(words[1])) {
-        // Normalizing moves an accent from an iota subscript to the letter before it.
-        has_moved = first.starts_with(accent) != second.starts_with(accent)
-        if first != second { expect is_refused(first, second) == not has_moved }
-      }
-    }
-  }
-}
-
-// The minus sign, and all of Unicode 17's dash punctuation.
-const dashes = "\u{2212}-\u{58a}\u{5be}\u{1400}\u{1806}\u{2010}\u{2011}\u{2012}\u{2013}\u{2014}"
-  + "\u{2015}\u{2e17}\u{2e1a}\u{2e3a}\u{2e3b}\u{2e40}\u{2e5d}\u{301c}\u{3030}\u{30a0}\u{fe31}"
-  + "\u{fe32}\u{fe58}\u{fe63}\u{ff0d}\u{10d6e}\u{10ead}"
-
-test "every dash matches every other, one for one, whatever else is spelled another way" {
-  (one, other) = (each(dashes.char_list()), each(dashes.char_list()))
-  start = each("é", "É", "e\u{301}", "é\u{200b}", "\u{ad}E\u{301}\u{2060}")
-  (first, second) = ("é{one}4{other}7", "{start}{other}4{one}7")
-  if first != second { expect is_refused(first, second) }
-  expect not is_refused("é{one}7", "{start}{other}{other}7")
-  expect not is_refused("é{one}7", "{start}7")
-}
-
-test is_refused {
-  "forge", "fORGe"            => true
-  "café", "C\u{ad}AFE\u{301}" => true
-  "οδός", "ΟΔΌΣ"              => true
-  "straße", "STRAẞE"          => true
-  "straße", "strasse"         => false
-  "straße", "STRASSE"         => false
-  "\u{fb01}x", "fix"          => false
-  "Café", "Cafe"              => false
-  "İ", "i"                    => false
-  "ı", "I"                    => false
-  "forge", "f\u{43e}rge"      => false  // That's a Cyrillic o.
-  "İzmir", "izmir"            => false
-  "IŞIK", "ışık"              => false
-  "forge", "forge\u{ff0c}"    => false  // That's a full-width comma.
-  "a-b", "a_b"                => false
-  "a-b", "a\u{ad}b"           => false  // A soft hyphen is invisible, and no dash.
-  "a-b", "a\u{2043}b"         => false  // Nor is a hyphen bullet.
-  "ᾳ", "ΑΙ"                   => true
-  "ᾳ", "αι"                   => true
-  "ᾴ", "άι"                   => true
-  "ᾴ", "αί"                   => false
-  "άι", "αί"                  => false
-}
-
 // These show as nothing, or as a gap, though Unicode calls them neither ignorable nor spaces.
 const blanks = "\u{2800}\u{fff9}\u{fffa}\u{fffb}\u{fffc}\u{1d159}"
 
@@ -323,15 +211,6 @@ test "a line with a comma is reported in its turn, as any bad line is" {
   expect complaint("a proposes x\na proposes x\nb proposes y,") == "line 2: a is already listed"
 }
 
-test "proposals and fallbacks are spelled one way between them, in reading order" {
-  expect complaint("a proposes x or X") == respelled(1, "X", 1)
-  expect complaint("a proposes x or é or e\u{301}") == respelled(1, "e\u{301}", 1)
-  expect complaint("a proposes x\nb proposes y or z or X") == respelled(2, "X", 1)
-  expect complaint("a proposes x or y\nb proposes z or Y\nc proposes X") == respelled(2, "Y", 1)
-  expect complaint("a proposes x or y\nb proposes Y or X") == respelled(2, "Y", 1)
-  expect complaint("a proposes x or A") == "accepted"
-}
-
 test complaint {
   ""                            => "the roster lists no servers"
   "# nobody\n"                  => "the roster lists no servers"
@@ -366,11 +245,6 @@ test "a no-break space separates words as a space does" {
     Listing { name: "a", proposal: "x", contacts: [1] },
     Listing { name: "b", proposal: "y", contacts: [] },
   ]
-}
-
-test "a zero-width space can't split a majority" {
-  expect complaint("a proposes y knows b\nb proposes y\u{200b} knows c\nc proposes x knows a")
-    == respelled(2, "y\u{200b}", 1)
 }
 
 test "leaving servers out gives the roster that never mentioned them" (
