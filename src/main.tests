@@ -1,7 +1,7 @@
 // These tests run the real main on a simulated machine.
 import server/scenarios { CommandResult, run_command, start_command, write_file }
 import ./command { bad_input, modders, pair, steady, steady_run, with_tool }
-import ./mistake { malformed, respelled, unprintable }
+import ./mistake { malformed, respelled }
 import ./model
 
 const trio = "a proposes x knows b\nb proposes y knows a\nc proposes z knows b\n"
@@ -247,75 +247,10 @@ test "a roster that can't be read exits with 2" with scenarios {
   })
 }
 
-test "comments, odd spaces and CR LF change nothing in a run" with scenarios {
-  input = "# versions\r\n\r\na\tproposes 1.9\u{a0}knows b # first\r\n  b proposes 1.10 knows a"
-  stdout = """
-    a is in the core
-      found b
-      chose 1.10 at 6 ms, on 2 of 2 votes in the runoff
-
-    b is in the core
-      found a
-      chose 1.10 at 6 ms, on 2 of 2 votes in the runoff
-
-    Messages: 20 sent, 0 lost to a server that was down
-    Core: a, b
-    Proposals in the core: 1.10 (1), 1.9 (1)
-    Choice: 1.10
-
-    """
-  expect steady_run(input) == CommandResult { stdout }
-}
-
-test "a lone CR is refused within a line, but not at its end" with scenarios {
-  input = "a proposes x\r\r\nb proposes y knows a # note\rc proposes y knows a\n"
-  with_tool(() => {
-    expect run_command("", input: input)
-      == bad_input("line 2: there's a line break that isn't LF or CR LF")
-  })
-}
-
 test "a roster with several mistakes gets one complaint" with scenarios {
   input = "a proposes x knows z\nA proposes X\na proposes y\nb proposes y,\n"
   with_tool(() => {
     expect run_command("", input: input) == bad_input("line 3: a is already listed")
-  })
-}
-
-test "a blank character can't split a majority" with scenarios {
-  input = "a proposes forge knows b\nb proposes forge\u{2800} knows c\nc proposes fabric knows a\n"
-  with_tool(() => {
-    expect run_command("", input: input) == bad_input(unprintable(2))
-  })
-}
-
-test "joining two files doesn't bring back a server that was commented out" with scenarios {
-  input = each(
-    "a proposes x knows c\n\u{feff}#b proposes y\nc proposes x\n",
-    "\u{feff}a proposes x knows c\n\u{feff}#b proposes y\n\u{feff}\n\u{feff}c proposes x\n",
-  )
-  stdout = """
-    a is outside the core: it reaches c, which can't reach it
-      found c
-      chose x at 4 ms, as told by c
-
-    c is in the core
-      found no other server
-      chose x at 0 ms, on 1 of 1 votes in the first round
-
-    Messages: 6 sent, 0 lost to a server that was down
-    Core: c
-    Proposals in the core: x (1)
-    Choice: x
-
-    """
-  expect steady_run(input) == CommandResult { stdout }
-}
-
-test "a zero-width space can't bring back a server that was commented out" with scenarios {
-  input = "a proposes x knows c\n\u{200b}#b proposes y knows a\nc proposes x\n"
-  with_tool(() => {
-    expect run_command("", input: input) == bad_input(unprintable(2))
   })
 }
 

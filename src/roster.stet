@@ -2,7 +2,7 @@
 // run, and the servers it knows.
 //
 //     alder proposes forge-47 or quilt-23 knows birch cedar
-import unicode
+import ./lexer { read_words, shows_as_comment, trim_byte_order_marks, words_of }
 import ./mistake { Mistake }
 import ./spelling { Mention, check_spellings, is_respelling }
 
@@ -52,13 +52,6 @@ pub type Roster { pub readonly listings: List<Listing> }
     }
   }
 
-// There's a # with nothing visible before it.
-spec fn shows_as_comment(chars: [Char]) -> Bool {
-  any at in 0..chars.size {
-    chars[at] == '#' and every before in 0..at { unicode.is_default_ignorable(chars[before]) }
-  }
-}
-
 // A line whose contacts are still names, since they may be listed further down.
 data Entry {
   line: Int,
@@ -72,12 +65,6 @@ spec fn Entry.has_no_comma(self) -> Bool {
   not @name.has(',')
     and not @proposal.has(',')
     and every fallback in @fallbacks { not fallback.has(',') }
-}
-
-// The words of a line, as far as its comment.
-spec fn words_of(line: Str) -> [Str] {
-  words = unicode.words(line)
-  words[..(words.find_where(word => word.starts_with("#")) else words.size)]
 }
 
 // The lines that aren't blank or only a comment.
@@ -186,16 +173,6 @@ pub fn Roster.parse(text: Str) -> Roster {
   Roster { listings: entries.map(entry => entry.resolve(ids)) }
 }
 
-// Joining files can leave these at the start of any line.
-fn trim_byte_order_marks(line: Str) -> Str {
-  claim line == "\u{feff}".repeat((line.size - result.size) / 3) + result
-  claim not result.starts_with("\u{feff}")
-
-  var rest = line
-  while rest.strip_prefix("\u{feff}") is some(after) { rest = after }
-  rest
-}
-
 // Returns none if the line is blank, or only a comment.
 fn parse_line(text: Str, line: Int) -> Entry? {
   claim if succeeds { (result is none) == (words_of(text).size == 0) }
@@ -206,8 +183,6 @@ fn parse_line(text: Str, line: Int) -> Entry? {
   claim if succeeds and result is some(entry) { entry.has_no_comma() }
   claim if succeeds and result is some(entry) { not shows_as_comment(entry.name.char_list()) }
 
-  // An editor may show this as two lines, and a comment on the first would hide the second.
-  if unicode.trim(text).chars.any(is_line_break) { fail Mistake.odd_line_break(line) }
   words = read_words(text, line)
   if words.is_empty() { return none }
   [name, "proposes", proposal, ..] = words else fail Mistake.malformed(line)
@@ -228,42 +203,6 @@ fn parse_line(text: Str, line: Int) -> Entry? {
   }
 
   Entry { line, name, proposal, fallbacks, contacts }
-}
-
-fn is_line_break(char: Char) -> Bool {
-  char is '\n' | '\r' | '\u{b}' | '\u{c}' | '\u{85}' | '\u{2028}' | '\u{2029}'
-}
-
-fn is_unprintable(char: Char) -> Bool {
-  // The braille blank, the annotation marks, the object mark and the null notehead show as nothing,
-  // though Unicode calls them neither ignorable nor spaces.
-  char.is_unsafe_to_print() or char is '\u{2800}' | '\u{fff9}'..='\u{fffc}' | '\u{1d159}'
-}
-
-fn first_visible(word: Str) -> Char? {
-  word.char_list().first_where(char => not unicode.is_default_ignorable(char))
-}
-
-fn read_words(text: Str, line: Int) -> List<Text> {
-  claim if succeeds {
-    result.size == words_of(text).size and every at, word in result { word == words_of(text)[at] }
-  }
-
-  claim if succeeds {
-    every word in result { not shows_as_comment(word.char_list()) }
-  }
-
-  var words = List<Text>()
-  for word in unicode.words(text) {
-    if word.starts_with("#") { break }
-    if word.chars.any(is_unprintable) or first_visible(word) == '#' {
-      fail Mistake.unprintable(line)
-    }
-
-    words.push(word)
-  }
-
-  words
 }
 
 // Every proposal and fallback, in reading order.

@@ -1,0 +1,65 @@
+// Splits one line of a roster into words, as far as its comment. It refuses the characters that
+// could make a line read differently from how it looks.
+import unicode
+import ./mistake { Mistake }
+
+// The words of a line, as far as its comment.
+pub spec fn words_of(line: Str) -> [Str] {
+  words = unicode.words(line)
+  words[..(words.find_where(word => word.starts_with("#")) else words.size)]
+}
+
+// There's a # with nothing visible before it.
+pub spec fn shows_as_comment(chars: [Char]) -> Bool {
+  any at in 0..chars.size {
+    chars[at] == '#' and every before in 0..at { unicode.is_default_ignorable(chars[before]) }
+  }
+}
+
+// Joining files can leave these at the start of any line.
+pub fn trim_byte_order_marks(line: Str) -> Str {
+  claim line == "\u{feff}".repeat((line.size - result.size) / 3) + result
+  claim not result.starts_with("\u{feff}")
+
+  var rest = line
+  while rest.strip_prefix("\u{feff}") is some(after) { rest = after }
+  rest
+}
+
+pub fn read_words(text: Str, line: Int) -> List<Text> {
+  claim if succeeds {
+    result.size == words_of(text).size and every at, word in result { word == words_of(text)[at] }
+  }
+
+  claim if succeeds {
+    every word in result { not shows_as_comment(word.char_list()) }
+  }
+
+  // An editor may show this as two lines, and a comment on the first would hide the second.
+  if unicode.trim(text).chars.any(is_line_break) { fail Mistake.odd_line_break(line) }
+  var words = List<Text>()
+  for word in unicode.words(text) {
+    if word.starts_with("#") { break }
+    if word.chars.any(is_unprintable) or first_visible(word) == '#' {
+      fail Mistake.unprintable(line)
+    }
+
+    words.push(word)
+  }
+
+  words
+}
+
+fn is_line_break(char: Char) -> Bool {
+  char is '\n' | '\r' | '\u{b}' | '\u{c}' | '\u{85}' | '\u{2028}' | '\u{2029}'
+}
+
+fn is_unprintable(char: Char) -> Bool {
+  // The braille blank, the annotation marks, the object mark and the null notehead show as nothing,
+  // though Unicode calls them neither ignorable nor spaces.
+  char.is_unsafe_to_print() or char is '\u{2800}' | '\u{fff9}'..='\u{fffc}' | '\u{1d159}'
+}
+
+fn first_visible(word: Str) -> Char? {
+  word.char_list().first_where(char => not unicode.is_default_ignorable(char))
+}
