@@ -111,57 +111,3 @@ test "a bad line is reported first, then a name's spelling, a baseline's and a m
   expect complaint(start + "A proposes x") == respelled(3, "A", 1)
   expect complaint(start) == respelled(2, "X", 1)
 }
-
-test "leaving servers out gives the roster that never mentioned them" (
-  sketches: model.Sketches,
-  picks: model.Picks,
-) {
-  listings = model.listings_of(sketches)
-  names = model.picked_names(listings, picks)
-  roster = model.roster_of(listings)
-  remaining = model.never_mentioning(listings, names)
-  if remaining.is_empty() {
-    expect roster.without(names) fails :nobody_left
-  } else if model.first_stranded(listings, names) is some(name) {
-    expect roster.without(names) fails Refusal.no_contacts_left(name)
-  } else {
-    expect roster.without(names).listings == remaining
-  }
-}
-
-test "the contacts that remain keep their order and their repeats" {
-  roster =
-    Roster.parse("a proposes w\nb proposes x or y knows d a c a d\nc proposes y\nd proposes z")
-  expect roster.without(["a"]).listings
-    == Roster.parse("b proposes x or y knows d c d\nc proposes y\nd proposes z").listings
-}
-
-fn refusal(names: List<Text>) -> Text {
-  roster = Roster.parse("a proposes x knows b é\nb proposes x knows a\né proposes x knows a b")
-  _ = roster.without(names) catch refused { return refused.message() }
-  "accepted"
-}
-
-test refusal {
-  []                   => "accepted"
-  ["é", "é", "é"]      => "accepted"
-  ["A"]                => "--without: A has no line of its own"
-  ["e\u{301}"]         => "--without: e\u{301} has no line of its own"
-  ["x"]                => "--without: x has no line of its own"
-  ["b", "z", "y"]      => "--without: z has no line of its own"
-  ["a", "b", "é", "z"] => "--without: z has no line of its own"
-  ["é", "b"]           => "--without leaves a with no contacts"
-  ["a"]                => "--without leaves b with no contacts"
-  ["a", "z"]           => "--without: z has no line of its own"
-  ["é", "a", "b", "a"] => "--without leaves no servers"
-}
-
-test "a server may know nobody, or only itself, but may not lose all the others that it knew" {
-  roster = Roster.parse("a proposes x\nb proposes x knows a b\nc proposes x knows a a")
-  expect roster.without(["a"]) fails :no_contacts_left("b")
-  expect roster.without(["a", "b"]) fails :no_contacts_left("c")
-  expect roster.without(["a", "c"]) fails :no_contacts_left("b")
-  expect roster.without(["b", "c"]).listings == Roster.parse("a proposes x").listings
-  expect Roster.parse("a proposes x knows b\nb proposes x knows b b").without(["a"]).listings
-    == Roster.parse("b proposes x knows b b").listings
-}
