@@ -1,7 +1,6 @@
 // These tests run the real main on a simulated machine.
 import server/scenarios { CommandResult, run_command, start_command, write_file }
 import ./command { bad_input, modders, pair, steady, steady_run, with_tool }
-import ./mistake { malformed, respelled }
 import ./model
 
 const trio = "a proposes x knows b\nb proposes y knows a\nc proposes z knows b\n"
@@ -244,47 +243,6 @@ test "a roster that can't be read exits with 2" with scenarios {
     expect run_command("missing") == bad_input("\"missing\": no such file or folder")
     expect run_command("", input: "a proposes x knows b")
       == bad_input("line 1: the contact b has no line of its own")
-  })
-}
-
-test "a roster with several mistakes gets one complaint" with scenarios {
-  input = "a proposes x knows z\nA proposes X\na proposes y\nb proposes y,\n"
-  with_tool(() => {
-    expect run_command("", input: input) == bad_input("line 3: a is already listed")
-  })
-}
-
-test "an unfinished contact list can't make one server the whole core" with scenarios {
-  unfinished = each("a proposes x knows #b\n", "a proposes x knows\n")
-  others = "b proposes y knows c\nc proposes y knows a\n"
-  with_tool(() => {
-    expect run_command("", input: "{unfinished}{others}") == bad_input(malformed(1))
-    expect run_command("", input: "{others}{unfinished}") == bad_input(malformed(3))
-  })
-}
-
-test "a line that has lost its whole contact list knows nobody, and can become the core"
-    with scenarios {
-  last = each("c proposes y", "c proposes y #knows a")
-  with_tool(() => {
-    expect run_command("", input: "a proposes x knows b\nb proposes x knows c\n{last}").stdout
-      .ends_with("Core: c\nProposals in the core: y (1)\nChoice: y\n")
-  })
-}
-
-test "a fallback that's missing or has a second spelling exits with 2" with scenarios {
-  with_tool(() => {
-    expect run_command("", input: "a proposes x or y knows b\nb proposes y or knows a\n")
-      == bad_input(malformed(2))
-    expect run_command("", input: "a proposes x or Quilt-23 knows b\nb proposes quilt-23 knows a\n")
-      == bad_input(respelled(2, "quilt-23", 1))
-  })
-}
-
-test "a stray comma can't make another baseline" with scenarios {
-  input = "a proposes quilt-23 knows b\nb proposes x or quilt-23, or y knows a\n"
-  with_tool(() => {
-    expect run_command("", input: input) == bad_input("line 2: quilt-23, has a comma in it")
   })
 }
 

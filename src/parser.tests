@@ -1,9 +1,16 @@
+import server/scenarios { run_command }
+import ./command { bad_input, with_tool }
 import ./mistake { complaint, malformed, respelled, unprintable }
 import ./model
 
 test "a roster reads back as it was written" (sketches: model.Sketches) {
   listings = model.listings_of(sketches)
   expect Roster.parse(model.text_of(listings)).listings == listings
+}
+
+test "a server may be named after a keyword" {
+  roster = Roster.parse("knows proposes proposes knows knows")
+  expect roster.listings == [Listing { name: "knows", proposal: "proposes", contacts: [0] }]
 }
 
 test "a contact may be listed before or after the server that knows it" {
@@ -13,6 +20,14 @@ test "a contact may be listed before or after the server that knows it" {
     Listing { name: "b", proposal: "y", contacts: [0] },
     Listing { name: "c", proposal: "x", contacts: [] },
   ]
+}
+
+test "every contact is kept, in order, however many there are" {
+  ids = List.filled_by(300, id => Id(id))
+  contacts = ids.reversed().map(id => "s{id}").join(" ")
+  others = ids[1..].map(id => "s{id} proposes x\n").join("")
+  roster = Roster.parse("s0 proposes x knows {contacts}\n{others}")
+  expect roster.listings[0].contacts == ids.reversed()
 }
 
 test "a contact list may be left out, but not left empty" {
@@ -29,17 +44,22 @@ test "a contact list may be left out, but not left empty" {
   }
 }
 
-test "every contact is kept, in order, however many there are" {
-  ids = List.filled_by(300, id => Id(id))
-  contacts = ids.reversed().map(id => "s{id}").join(" ")
-  others = ids[1..].map(id => "s{id} proposes x\n").join("")
-  roster = Roster.parse("s0 proposes x knows {contacts}\n{others}")
-  expect roster.listings[0].contacts == ids.reversed()
+test "an unfinished contact list can't make one server the whole core" with scenarios {
+  unfinished = each("a proposes x knows #b\n", "a proposes x knows\n")
+  others = "b proposes y knows c\nc proposes y knows a\n"
+  with_tool(() => {
+    expect run_command("", input: "{unfinished}{others}") == bad_input(malformed(1))
+    expect run_command("", input: "{others}{unfinished}") == bad_input(malformed(3))
+  })
 }
 
-test "a server may be named after a keyword" {
-  roster = Roster.parse("knows proposes proposes knows knows")
-  expect roster.listings == [Listing { name: "knows", proposal: "proposes", contacts: [0] }]
+test "a line that has lost its whole contact list knows nobody, and can become the core"
+    with scenarios {
+  last = each("c proposes y", "c proposes y #knows a")
+  with_tool(() => {
+    expect run_command("", input: "a proposes x knows b\nb proposes x knows c\n{last}").stdout
+      .ends_with("Core: c\nProposals in the core: y (1)\nChoice: y\n")
+  })
 }
 
 test "fallbacks are kept as written, and may be called or" {
@@ -72,6 +92,15 @@ test "after knows, or is a contact" {
   expect complaint("a proposes x knows a or y") == "line 1: the contact or has no line of its own"
 }
 
+test "a fallback that's missing or has a second spelling exits with 2" with scenarios {
+  with_tool(() => {
+    expect run_command("", input: "a proposes x or y knows b\nb proposes y or knows a\n")
+      == bad_input(malformed(2))
+    expect run_command("", input: "a proposes x or Quilt-23 knows b\nb proposes quilt-23 knows a\n")
+      == bad_input(respelled(2, "quilt-23", 1))
+  })
+}
+
 test "the first name or baseline with a comma is named, if the line is well formed" {
   expect complaint("a, proposes x, or y,") == "line 1: a, has a comma in it"
   expect complaint("a proposes x,y or z,") == "line 1: x,y has a comma in it"
@@ -83,10 +112,11 @@ test "the first name or baseline with a comma is named, if the line is well form
   expect complaint("a proposes x # or y, or z") == "accepted"
 }
 
-test "a line with a comma is reported in its turn, as any bad line is" {
-  expect complaint("a proposes x knows z\nA proposes X\na proposes y,\nb")
-    == "line 3: y, has a comma in it"
-  expect complaint("a proposes x\na proposes x\nb proposes y,") == "line 2: a is already listed"
+test "a stray comma can't make another baseline" with scenarios {
+  input = "a proposes quilt-23 knows b\nb proposes x or quilt-23, or y knows a\n"
+  with_tool(() => {
+    expect run_command("", input: input) == bad_input("line 2: quilt-23, has a comma in it")
+  })
 }
 
 test complaint {
@@ -110,4 +140,17 @@ test "a bad line is reported first, then a name's spelling, a baseline's and a m
   expect complaint(start + "A proposes x\nb proposes x") == "line 4: b is already listed"
   expect complaint(start + "A proposes x") == respelled(3, "A", 1)
   expect complaint(start) == respelled(2, "X", 1)
+}
+
+test "a line with a comma is reported in its turn, as any bad line is" {
+  expect complaint("a proposes x knows z\nA proposes X\na proposes y,\nb")
+    == "line 3: y, has a comma in it"
+  expect complaint("a proposes x\na proposes x\nb proposes y,") == "line 2: a is already listed"
+}
+
+test "a roster with several mistakes gets one complaint" with scenarios {
+  input = "a proposes x knows z\nA proposes X\na proposes y\nb proposes y,\n"
+  with_tool(() => {
+    expect run_command("", input: input) == bad_input("line 3: a is already listed")
+  })
 }
