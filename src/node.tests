@@ -26,7 +26,7 @@ fn Bench.exchange(edit self, is_lost: fn(Envelope) -> Bool) {
 
 fn Bench.choices(self) -> List<Text> { @servers.map(server => server.decision?.baseline else "-") }
 
-const triangle = "a proposes x knows b\nb proposes y knows c\nc proposes y knows a\n"
+const majority_for_y = "a proposes x knows b\nb proposes y knows c\nc proposes y knows a\n"
 
 test "a server that's alone decides at once, without a message" {
   var bench = Bench.new(Roster.parse("a proposes x"))
@@ -53,13 +53,13 @@ test "a server hears the choice from whichever contact leads to the core" {
 }
 
 test "nobody takes a stand while a contact list is missing" {
-  var bench = Bench.new(Roster.parse(triangle))
+  var bench = Bench.new(Roster.parse(majority_for_y))
   for _ in 0..5 { bench.exchange(envelope => envelope.sender == 2) }
   expect bench.servers.all(server => server.standing is none and server.decision is none)
 }
 
 test "a majority decides though the rest of the core falls silent after discovery" {
-  var bench = Bench.new(Roster.parse(triangle))
+  var bench = Bench.new(Roster.parse(majority_for_y))
   bench.exchange(envelope => envelope.message is :vote(_))
   expect bench.choices() == ["-", "-", "-"]
   bench.exchange(envelope => envelope.sender == 0 or envelope.receiver == 0)
@@ -74,7 +74,7 @@ test "servers outside the core have no say, and hear the choice from their conta
 }
 
 test "a restart erases a server's discoveries, but not its decision" {
-  var bench = Bench.new(Roster.parse(triangle))
+  var bench = Bench.new(Roster.parse(majority_for_y))
   for _ in 0..2 { bench.exchange(_ => false) }
   decision = bench.servers[0].decision
   bench.servers[0].restart()

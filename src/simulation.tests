@@ -65,17 +65,17 @@ test "every core of three, with up to one fallback each, chooses as the model sa
   }
 }
 
-const triangle = "a proposes x knows b\nb proposes y knows c\nc proposes z knows a"
+const three_way_split = "a proposes x knows b\nb proposes y knows c\nc proposes z knows a"
 
 test "a seed repeats a run, and another seed changes it" {
-  community = Community.of(Roster.parse(triangle))
+  community = Community.of(Roster.parse(three_way_split))
   outcome = outcome_of(community, Conditions { seed: 1, max_delay: 100, restarts: 9 })
   expect outcome_of(community, Conditions { seed: 1, max_delay: 100, restarts: 9 }) == outcome
   expect outcome_of(community, Conditions { seed: 2, max_delay: 100, restarts: 9 }) != outcome
 }
 
 test "a server that's down loses the messages that reach it" {
-  community = Community.of(Roster.parse(triangle))
+  community = Community.of(Roster.parse(three_way_split))
   expect outcome_of(community, Conditions { seed: 1, max_delay: 100, restarts: 0 }).messages_lost
     == 0
   expect outcome_of(community, Conditions { seed: 1, max_delay: 100, restarts: 20 }).messages_lost
@@ -85,7 +85,7 @@ test "a server that's down loses the messages that reach it" {
 test "a server hears nothing from when it goes down until it comes back" (seed: u64) {
   var down = Set<Id>(), lost = 0, latest = 0
   conditions = Conditions { seed, max_delay: 20, restarts: 12 }
-  outcome = run(Community.of(Roster.parse(triangle)), conditions, (time, happening) => {
+  outcome = run(Community.of(Roster.parse(three_way_split)), conditions, (time, happening) => {
     expect time >= latest
     latest = time
     match happening {
@@ -186,7 +186,7 @@ test "any server may crash, and stays down from 1 ms to four times the longest d
 }
 
 test "the first crash comes after 1 ms to four times the longest delay" {
-  community = Community.of(Roster.parse(triangle))
+  community = Community.of(Roster.parse(three_way_split))
   var times = Set<Int>()
   for seed in 0..200 {
     _ = run(
