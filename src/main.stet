@@ -74,7 +74,7 @@ fn run(options: Options) {
 
   whole = read_roster(options.file)
   names = options.without.map(name => name.text())
-  left_out = whole.names_among(names)
+  left_out = report.names_among(whole, names)
   community = admit(leave_out(whole, names))
   conditions = Conditions {
     seed: options.seed,

@@ -8,17 +8,36 @@ import ./roster { Baseline, Id, Roster }
 import ./runoff { Offer, Tally }
 import ./simulation { Finding, Happening, Outcome }
 
+// The name of each of these servers, with commas between them.
+spec fn name_list(roster: Roster, ids: [Id]) -> [u8] {
+  ids.map(id => if id < roster.listings.size { roster.listings[id].name } else { "" }).join(", ")
+}
+
+fn names_text(roster: Roster, ids: [Id]) -> Text {
+  claim result.bytes == name_list(roster, ids)
+
+  ids.map(id => roster.name(id)).join(", ")
+}
+
+// Each of these names that's a server's, once, and in the roster's order.
+pub fn names_among(roster: Roster, names: [Text]) -> List<Text> {
+  claim result == roster.listings.map(listing => listing.name).filter(name => names.has(name))
+
+  wanted = Set.of(names)
+  roster.listings.filter(listing => wanted.has(listing.name)).map(listing => listing.name)
+}
+
 // The text has each core's names, in a pair of braces of their own.
 pub spec fn names_each_core(text: Text, roster: Roster, cores: [List<Id>]) -> Bool {
   every core in cores {
-    text.bytes.contains("\{".bytes + roster.name_list(core) + "}".bytes)
+    text.bytes.contains("\{".bytes + name_list(roster, core) + "}".bytes)
   }
 }
 
 pub fn rejection_text(roster: Roster, cores: [List<Id>]) -> Text {
   claim names_each_core(result, roster, cores)
 
-  named = cores.map(core => "\{{roster.names(core)}}").join(" and ")
+  named = cores.map(core => "\{{names_text(roster, core)}}").join(" and ")
   "the contact lists produce {cores.size} separate cores: {named}"
 }
 
@@ -30,7 +49,7 @@ pub fn outcome_text(community: Community, outcome: Outcome, left_out: [Text]) ->
     "Messages: {outcome.messages_sent} sent, {outcome.messages_lost} lost to a server that was down\n"
   )
   if not left_out.is_empty() { text.add("Left out: {left_out.join(", ")}\n") }
-  text.add("Core: {community.roster.names(community.core)}\n")
+  text.add("Core: {names_text(community.roster, community.core)}\n")
   text.add("Proposals in the core: {proposals_text(community)}\n")
   choice = outcome.findings[0].decision.baseline
   if community.roster.listings.any(listing => not listing.fallbacks.is_empty()) {
@@ -44,7 +63,7 @@ pub fn outcome_text(community: Community, outcome: Outcome, left_out: [Text]) ->
 
 fn finding_text(roster: Roster, id: Id, finding: Finding) -> Text {
   others = finding.found.filter(other => other != id)
-  found = if others.is_empty() { "no other server" } else { roster.names(others) }
+  found = if others.is_empty() { "no other server" } else { names_text(roster, others) }
   basis = basis_text(roster, finding.decision.basis)
   var text = "{roster.name(id)} {standing_text(roster, finding.standing)}\n"
   text.add("  found {found}\n")
@@ -102,10 +121,23 @@ fn left_behind_text(roster: Roster, choice: Baseline) -> Text {
   // It names just the servers that have the choice neither as a proposal nor as a fallback.
   spec left = range_list(0, roster.listings.size)
     .filter(id => not roster.listings[id].baselines().has(choice))
-  claim if left.size == 0 { result == "no server" } else { result.bytes == roster.name_list(left) }
+  claim if left.size == 0 { result == "no server" } else { result.bytes == name_list(roster, left) }
 
-  unable = roster.unable_to_run(choice)
-  if unable.is_empty() { "no server" } else { roster.names(unable) }
+  unable = unable_to_run(roster, choice)
+  if unable.is_empty() { "no server" } else { names_text(roster, unable) }
+}
+
+// The servers that can't run this baseline, in the roster's order.
+fn unable_to_run(roster: Roster, baseline: Baseline) -> List<Id> {
+  claim result == range_list(0, roster.listings.size)
+    .filter(id => not roster.listings[id].baselines().has(baseline))
+
+  var unable = List<Id>()
+  for id, listing in roster.listings {
+    if listing.proposal != baseline and not listing.fallbacks.has(baseline) { unable.push(id) }
+  }
+
+  unable
 }
 
 pub fn trace_line(roster: Roster, time: Int, happening: Happening) -> Text {
@@ -128,7 +160,7 @@ fn message_text(roster: Roster, message: Message) -> Text {
   match message {
     :ask_contacts => "who do you know?"
     :contacts([]) => "I know nobody"
-    :contacts(contacts) => "I know {roster.names(contacts)}"
+    :contacts(contacts) => "I know {names_text(roster, contacts)}"
     :ask_vote(round) => "what's your vote in {round_text(round)}?"
     :vote(vote) => vote_text(vote)
     :ask_choice => "what was chosen?"

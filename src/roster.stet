@@ -52,36 +52,4 @@ pub type Roster { pub readonly listings: List<Listing> }
     }
   }
 
-// Each of these names that's a server's, once, and in the roster's order.
-pub fn Roster.names_among(self, names: [Text]) -> List<Text> {
-  claim result == @listings.map(listing => listing.name).filter(name => names.has(name))
-
-  wanted = Set.of(names)
-  @listings.filter(listing => wanted.has(listing.name)).map(listing => listing.name)
-}
-
-// The servers that can't run this baseline, in the roster's order.
-pub fn Roster.unable_to_run(self, baseline: Baseline) -> List<Id> {
-  claim result
-    == range_list(0, @listings.size).filter(id => not @listings[id].baselines().has(baseline))
-
-  var unable = List<Id>()
-  for id, listing in @listings {
-    if listing.proposal != baseline and not listing.fallbacks.has(baseline) { unable.push(id) }
-  }
-
-  unable
-}
-
 pub fn Roster.name(self, id: Id) -> Str { @listings[id].name }
-
-// The name of each of these servers, with commas between them.
-pub spec fn Roster.name_list(self, ids: [Id]) -> [u8] {
-  ids.map(id => if id < @listings.size { @listings[id].name } else { "" }).join(", ")
-}
-
-pub fn Roster.names(self, ids: [Id]) -> Text {
-  claim result.bytes == @name_list(ids)
-
-  ids.map(id => @name(id)).join(", ")
-}
