@@ -26,9 +26,9 @@ pub fn trim_byte_order_marks(line: Str) -> Str {
   rest
 }
 
-pub fn read_words(text: Str, line: Int) -> List<Text> {
+pub fn read_words(line: Str, line_number: Int) -> List<Text> {
   claim if succeeds {
-    result.size == words_of(text).size and every at, word in result { word == words_of(text)[at] }
+    result.size == words_of(line).size and every at, word in result { word == words_of(line)[at] }
   }
 
   claim if succeeds {
@@ -36,12 +36,12 @@ pub fn read_words(text: Str, line: Int) -> List<Text> {
   }
 
   // An editor may show this as two lines, and a comment on the first would hide the second.
-  if unicode.trim(text).chars.any(is_line_break) { fail Mistake.odd_line_break(line) }
+  if unicode.trim(line).chars.any(is_line_break) { fail Mistake.odd_line_break(line_number) }
   var words = List<Text>()
-  for word in unicode.words(text) {
+  for word in unicode.words(line) {
     if word.starts_with("#") { break }
     if word.chars.any(is_unprintable) or first_visible(word) == '#' {
-      fail Mistake.unprintable(line)
+      fail Mistake.unprintable(line_number)
     }
 
     words.push(word)

@@ -2,25 +2,27 @@
 
 pub type Mistake =
   | no_servers
-  | odd_line_break(line: Int)
-  | unprintable(line: Int)
-  | malformed(line: Int)
-  | comma(line: Int, word: Text)
-  | listed_twice(line: Int, name: Text)
-  | look_alike(line: Int, word: Text, earlier_line: Int)
-  | unknown_contact(line: Int, name: Text)
+  | odd_line_break(line_number: Int)
+  | unprintable(line_number: Int)
+  | malformed(line_number: Int)
+  | comma(line_number: Int, word: Text)
+  | listed_twice(line_number: Int, name: Text)
+  | look_alike(line_number: Int, word: Text, earlier_line_number: Int)
+  | unknown_contact(line_number: Int, name: Text)
 
 pub fn Mistake.message(self) -> Text {
   match self {
     :no_servers => "the roster lists no servers"
-    :odd_line_break(line) => "line {line}: there's a line break that isn't LF or CR LF"
-    :unprintable(line) => "line {line}: there's a character that can't be printed"
-    :malformed(line) =>
-      "line {line}: expected NAME proposes BASELINE [or BASELINE]... [knows NAME...]"
-    :comma(line, word) => "line {line}: {word} has a comma in it"
-    :listed_twice(line, name) => "line {line}: {name} is already listed"
-    :look_alike(line, word, earlier_line) =>
-      "line {line}: {word} looks like a word on line {earlier_line}, but its characters differ"
-    :unknown_contact(line, name) => "line {line}: the contact {name} has no line of its own"
+    :odd_line_break(line_number) =>
+      "line {line_number}: there's a line break that isn't LF or CR LF"
+    :unprintable(line_number) => "line {line_number}: there's a character that can't be printed"
+    :malformed(line_number) =>
+      "line {line_number}: expected NAME proposes BASELINE [or BASELINE]... [knows NAME...]"
+    :comma(line_number, word) => "line {line_number}: {word} has a comma in it"
+    :listed_twice(line_number, name) => "line {line_number}: {name} is already listed"
+    :look_alike(line_number, word, earlier) =>
+      "line {line_number}: {word} looks like a word on line {earlier}, but its characters differ"
+    :unknown_contact(line_number, name) =>
+      "line {line_number}: the contact {name} has no line of its own"
   }
 }

@@ -7,12 +7,14 @@ pub fn complaint(text: Str) -> Text {
   "accepted"
 }
 
-pub fn malformed(line: Int) -> Text {
-  "line {line}: expected NAME proposes BASELINE [or BASELINE]... [knows NAME...]"
+pub fn malformed(line_number: Int) -> Text {
+  "line {line_number}: expected NAME proposes BASELINE [or BASELINE]... [knows NAME...]"
 }
 
-pub fn unprintable(line: Int) -> Text { "line {line}: there's a character that can't be printed" }
+pub fn unprintable(line_number: Int) -> Text {
+  "line {line_number}: there's a character that can't be printed"
+}
 
-pub fn respelled(line: Int, word: Str, earlier_line: Int) -> Text {
-  "line {line}: {word} looks like a word on line {earlier_line}, but its characters differ"
+pub fn respelled(line_number: Int, word: Str, earlier: Int) -> Text {
+  "line {line_number}: {word} looks like a word on line {earlier}, but its characters differ"
 }

@@ -6,7 +6,7 @@ part of roster
 
 // A line whose contacts are still names, since they may be listed further down.
 data Entry {
-  line: Int,
+  line_number: Int,
   name: Text,
   proposal: Baseline,
   fallbacks: List<Baseline>,
@@ -107,18 +107,22 @@ pub fn Roster.parse(text: Str) -> Roster {
     }
 
     entry = parse_line(line, index + 1) else continue
-    if ids.has(entry.name) { fail Mistake.listed_twice(entry.line, entry.name) }
+    if ids.has(entry.name) { fail Mistake.listed_twice(entry.line_number, entry.name) }
     ids[entry.name] = entries.size
     entries.push(entry)
   }
 
   if entries.is_empty() { fail Mistake.no_servers }
-  check_spellings(entries.map(entry => Mention { line: entry.line, word: entry.name }))
+  check_spellings(entries.map(entry => Mention {
+    line_number: entry.line_number,
+    word: entry.name,
+  }))
+
   baselines = baseline_mentions(entries)
   check_spellings(baselines)
   prove every entry in entries {
     every word in [entry.proposal] + entry.fallbacks {
-      baselines.has(Mention { line: entry.line, word })
+      baselines.has(Mention { line_number: entry.line_number, word })
     }
   }
 
@@ -126,18 +130,18 @@ pub fn Roster.parse(text: Str) -> Roster {
 }
 
 // Returns none if the line is blank, or only a comment.
-fn parse_line(text: Str, line: Int) -> Entry? {
-  claim if succeeds { (result is none) == (words_of(text).size == 0) }
+fn parse_line(line: Str, line_number: Int) -> Entry? {
+  claim if succeeds { (result is none) == (words_of(line).size == 0) }
   claim if succeeds and result is some(entry) {
-    says(text, entry.name, entry.proposal, entry.fallbacks, entry.contacts)
+    says(line, entry.name, entry.proposal, entry.fallbacks, entry.contacts)
   }
 
   claim if succeeds and result is some(entry) { entry.has_no_comma() }
   claim if succeeds and result is some(entry) { not shows_as_comment(entry.name.char_list()) }
 
-  words = read_words(text, line)
+  words = read_words(line, line_number)
   if words.is_empty() { return none }
-  [name, "proposes", proposal, ..] = words else fail Mistake.malformed(line)
+  [name, "proposes", proposal, ..] = words else fail Mistake.malformed(line_number)
   var fallbacks = List<Baseline>(), end: Size = 3
   while words[end..] is ["or", fallback, ..] and fallback != "knows" {
     fallbacks.push(fallback)
@@ -147,27 +151,31 @@ fn parse_line(text: Str, line: Int) -> Entry? {
   contacts: List<Text> = match words[end..] {
     [] => []
     ["knows", _, ..] => words[end + 1..]
-    else => fail Mistake.malformed(line)
+    else => fail Mistake.malformed(line_number)
   }
 
   if words[..end].first_where(word => word.has(',')) is some(word) {
-    fail Mistake.comma(line, word)
+    fail Mistake.comma(line_number, word)
   }
 
-  Entry { line, name, proposal, fallbacks, contacts }
+  Entry { line_number, name, proposal, fallbacks, contacts }
 }
 
 // Every proposal and fallback, in reading order.
 fn baseline_mentions(entries: [Entry]) -> List<Mention> {
   claim every entry in entries {
-    result.has(Mention { line: entry.line, word: entry.proposal })
-      and every word in entry.fallbacks { result.has(Mention { line: entry.line, word }) }
+    result.has(Mention { line_number: entry.line_number, word: entry.proposal })
+      and every word in entry.fallbacks {
+        result.has(Mention { line_number: entry.line_number, word })
+      }
   }
 
   var mentions = List<Mention>()
   for entry in entries {
-    mentions.push(Mention { line: entry.line, word: entry.proposal })
-    for word in entry.fallbacks { mentions.push(Mention { line: entry.line, word }) }
+    mentions.push(Mention { line_number: entry.line_number, word: entry.proposal })
+    for word in entry.fallbacks {
+      mentions.push(Mention { line_number: entry.line_number, word })
+    }
   }
 
   mentions
@@ -182,6 +190,7 @@ fn Entry.resolve(self, ids: Map<Text, Id>) -> Listing {
       and every at, contact in result.contacts { ids.get(@contacts[at]) == contact }
   }
 
-  contacts = @contacts.map(name => ids.get(name) else fail Mistake.unknown_contact(@line, name))
+  contacts =
+    @contacts.map(name => ids.get(name) else fail Mistake.unknown_contact(@line_number, name))
   Listing { name: @name, proposal: @proposal, fallbacks: @fallbacks, contacts }
 }

@@ -4,7 +4,7 @@ import unicode
 import ./mistake { Mistake }
 
 // A name or a baseline, and where it was written.
-pub data Mention { line: Int, word: Text }
+pub data Mention { line_number: Int, word: Text }
 
 // They differ, but only by case, kind of dash, invisible characters or how an accent was typed.
 pub spec fn is_respelling(one: Text, other: Text) -> Bool {
@@ -53,7 +53,9 @@ pub fn check_spellings(mentions: [Mention]) {
     as_folded = first_uses.get_or_insert(appearance(unicode.fold_simple(word)), at)
     for use in [as_typed, as_folded] {
       first = mentions[use]
-      if first.word != word { fail Mistake.look_alike(mention.line, word, first.line) }
+      if first.word != word {
+        fail Mistake.look_alike(mention.line_number, word, first.line_number)
+      }
     }
 
     prove mentions[as_typed].word == word
