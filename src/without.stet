@@ -88,6 +88,11 @@ pub fn Roster.without(self, names: [Text]) -> Roster {
     filter_same(@contact_names(listing), name => new_ids.has(name), name => not names.has(name))
   }
 
+  // Left knowing nobody else, a server would be a core by itself, and might choose for everyone.
+  if remaining.first_where(listing => @is_stranded(listing, new_ids)) is some(stranded) {
+    fail Refusal.no_contacts_left(stranded.name)
+  }
+
   listings = remaining.map(listing => @renumber(listing, new_ids))
 
   // No word is new, so there's still no comma and no second spelling.
@@ -120,26 +125,27 @@ fn ids_by_name(listings: [Listing]) -> Map<Text, Id> {
   ids
 }
 
-// The listing with just the contacts that have a new id.
+// Whether the server knows others, but none of them has a new id.
+fn Roster.is_stranded(self, listing: Listing, new_ids: Map<Text, Id>) -> Bool {
+  proved require every id in listing.contacts { id < @listings.size }
+  spec known = @contact_names(listing).filter(name => new_ids.has(name))
+  claim result == (@knows_another(listing) and not has_another(known, listing.name))
+
+  others = listing.contacts.filter(id => @name(id) != listing.name)
+  not others.is_empty() and not others.any(id => new_ids.has(@name(id)))
+}
+
+// The listing with just the contacts that have a new id, each under that id.
 fn Roster.renumber(self, listing: Listing, new_ids: Map<Text, Id>) -> Listing {
   proved require every id in listing.contacts { id < @listings.size }
   spec known = @contact_names(listing).filter(name => new_ids.has(name))
-  claim succeeds == (not @knows_another(listing) or has_another(known, listing.name))
-  claim if succeeds and new_ids.has(listing.name) {
+  claim if new_ids.has(listing.name) and not @is_stranded(listing, new_ids) {
     result.contacts.is_empty() == listing.contacts.is_empty()
   }
 
-  claim if succeeds {
-    result == Listing { ..listing, contacts: result.contacts }
-      and result.contacts.size == known.size
-      and every at, contact in result.contacts { new_ids.get(known[at]) == contact }
-  }
-
-  // Left knowing nobody else, it would be a core by itself, and might choose for everyone.
-  others = listing.contacts.filter(id => @name(id) != listing.name)
-  if not others.is_empty() and not others.any(id => new_ids.has(@name(id))) {
-    fail Refusal.no_contacts_left(listing.name)
-  }
+  claim result == Listing { ..listing, contacts: result.contacts }
+    and result.contacts.size == known.size
+    and every at, contact in result.contacts { new_ids.get(known[at]) == contact }
 
   Listing { ..listing, contacts: listing.contacts.filter_map(id => new_ids.get(@name(id))) }
 }
