@@ -4,10 +4,11 @@
 //
 // A member's vote in either round follows from the roster alone, so one that forgets the election
 // and starts again can't contradict itself.
+import ./offer { Baseline, Offer }
 import ./poll { Poll }
 import ./reach { core_members, is_in_core }
-import ./roster { Baseline, Id, Roster }
-import ./runoff { Offer }
+import ./roster { Id, Roster }
+import ./runoff
 
 pub type Round = first | runoff
 
@@ -21,15 +22,12 @@ pub data Majority { round: Round, baseline: Baseline, count: Size, core_size: Si
 
 // What the members of the core proposed.
 pub spec fn proposals(roster: Roster) -> [Baseline] {
-  core_members(roster).map(id => roster.listings[id].proposal)
+  core_members(roster).map(id => roster.listings[id].offer.proposal)
 }
 
 // What the members of the core can run.
 pub spec fn offers(roster: Roster) -> [Offer] {
-  core_members(roster).map(id => Offer {
-    proposal: roster.listings[id].proposal,
-    fallbacks: roster.listings[id].fallbacks,
-  })
+  core_members(roster).map(id => roster.listings[id].offer)
 }
 
 // More than half of the core proposed it.
@@ -51,8 +49,8 @@ pub spec fn is_winner(roster: Roster, baseline: Baseline) -> Bool {
 pub spec fn is_honest(roster: Roster, voter: Id, vote: Vote) -> Bool {
   match vote.round {
     :first => voter < roster.listings.size
-      and vote.baseline == roster.listings[voter].proposal
-      and vote.fallbacks == roster.listings[voter].fallbacks
+      and vote.baseline == roster.listings[voter].offer.proposal
+      and vote.fallbacks == roster.listings[voter].offer.fallbacks
     :runoff => is_winner(roster, vote.baseline) and vote.fallbacks.is_empty()
   }
 }
@@ -85,9 +83,9 @@ pub type Election {
   claim every seat, vote in @poll.votes {
     if vote is some(baseline) {
       if @runoff_vote is none {
-        baseline == @roster.listings[@poll.members[seat]].proposal
+        baseline == @roster.listings[@poll.members[seat]].offer.proposal
           and (@fallbacks.get(@poll.members[seat]) else [])
-            == @roster.listings[@poll.members[seat]].fallbacks
+            == @roster.listings[@poll.members[seat]].offer.fallbacks
       } else {
         is_winner(@roster, baseline)
       }
@@ -96,7 +94,7 @@ pub type Election {
   claim every voter, fallbacks in @fallbacks {
     @runoff_vote is none
       and voter < @roster.listings.size
-      and fallbacks == @roster.listings[voter].fallbacks
+      and fallbacks == @roster.listings[voter].offer.fallbacks
   }
 
 // Nothing has won this round yet, and there's a vote still to come.
@@ -241,7 +239,7 @@ pub proof fn one_winner(roster: Roster, one: Baseline, other: Baseline) {
 pub proof fn winner_was_proposed(roster: Roster, winner: Baseline) {
   require is_winner(roster, winner)
   claim any id in 0..roster.listings.size {
-    is_in_core(roster, id) and roster.listings[id].proposal == winner
+    is_in_core(roster, id) and roster.listings[id].offer.proposal == winner
   }
 }
 
@@ -252,7 +250,7 @@ pub proof fn majority_wins(roster: Roster, baseline: Baseline) {
 }
 
 pub spec fn members_who_can_run(roster: Roster, baseline: Baseline) -> Int {
-  core_members(roster).count(id => roster.listings[id].baselines().has(baseline))
+  core_members(roster).count(id => roster.listings[id].offer.baselines().has(baseline))
 }
 
 proof fn runners_are_members(roster: Roster, baseline: Baseline) {
@@ -263,10 +261,10 @@ proof fn runners_are_members(roster: Roster, baseline: Baseline) {
 pub proof fn winner_suits_the_most(roster: Roster, winner: Baseline, member: Id) {
   require is_winner(roster, winner), core_members(roster).has(member)
   claim if is_split(roster) {
-    members_who_can_run(roster, roster.listings[member].proposal)
+    members_who_can_run(roster, roster.listings[member].offer.proposal)
       <= members_who_can_run(roster, winner)
   }
 
   runners_are_members(roster, winner)
-  runners_are_members(roster, roster.listings[member].proposal)
+  runners_are_members(roster, roster.listings[member].offer.proposal)
 }

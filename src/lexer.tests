@@ -3,6 +3,7 @@ import server/scenarios { CommandResult, run_command }
 import ./command { bad_input, steady_run, with_tool }
 import ./mistake { complaint, unprintable }
 import ./model
+import ./offer { Offer }
 import ./roster { Listing, Roster }
 
 // What Unicode counts as a line break, apart from LF and CR LF.
@@ -62,14 +63,14 @@ test "however its words are spaced, a roster reads the same" (sketches: model.Sk
 test "a no-break space separates words as a space does" {
   roster = Roster.parse("a proposes x\u{a0}knows\u{a0}b\nb proposes y\u{a0}")
   expect roster.listings == [
-    Listing { name: "a", proposal: "x", contacts: [1] },
-    Listing { name: "b", proposal: "y", contacts: [] },
+    Listing { name: "a", offer: Offer { proposal: "x" }, contacts: [1] },
+    Listing { name: "b", offer: Offer { proposal: "y" }, contacts: [] },
   ]
 }
 
 test "comments, blank lines, tabs, CR LF and a byte-order mark are skipped" {
   roster = Roster.parse("\u{feff}# servers\r\n\r\n\té  proposes\tc#-9 # nobody yet\r\n")
-  expect roster.listings == [Listing { name: "é", proposal: "c#-9", contacts: [] }]
+  expect roster.listings == [Listing { name: "é", offer: Offer { proposal: "c#-9" }, contacts: [] }]
 }
 
 test "comments, odd spaces and CR LF change nothing in a run" with scenarios {
@@ -194,7 +195,8 @@ test "a word in any place is refused if it shows as the start of a comment" {
 
 test "a # after something visible is part of its word" {
   roster = Roster.parse("\u{200b}c#a proposes c\u{200b}#")
-  expect roster.listings == [Listing { name: "\u{200b}c#a", proposal: "c\u{200b}#", contacts: [] }]
+  expect roster.listings
+    == [Listing { name: "\u{200b}c#a", offer: Offer { proposal: "c\u{200b}#" }, contacts: [] }]
 }
 
 test "a zero-width space can't bring back a server that was commented out" with scenarios {

@@ -1,7 +1,8 @@
 // What servers say to each other. Every exchange is a question and its answer, and the asker
 // repeats the question until it's answered, so any message may be late, lost or delivered twice.
 import ./election { Round, Vote, is_honest, is_winner }
-import ./roster { Baseline, Id, Roster }
+import ./offer { Baseline }
+import ./roster { Id, Roster }
 
 pub type Message =
   | ask_contacts

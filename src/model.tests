@@ -1,5 +1,6 @@
 // Generated rosters, and the spec's rules worked out in a slow and obvious way. The model reads
 // listings that never went through the parser, so it can't share a slip in reading them.
+import ./offer { Offer }
 import ./roster { Id, Listing, Roster }
 
 pub type Mod = fabric | forge | neo | quilt
@@ -16,8 +17,10 @@ pub type Sketches = List<Sketch> where 1 <= it.size <= 7
 pub fn listings_of(sketches: [Sketch]) -> List<Listing> {
   List.filled_by(sketches.size, id => Listing {
     name: "s{id}",
-    proposal: sketches[id].proposal.name,
-    fallbacks: sketches[id].fallbacks.map(fallback => "{fallback.name}"),
+    offer: Offer {
+      proposal: sketches[id].proposal.name,
+      fallbacks: sketches[id].fallbacks.map(fallback => "{fallback.name}"),
+    },
     contacts: sketches[id].contacts.map(pick => Id(pick % sketches.size)),
   })
 }
@@ -43,8 +46,8 @@ pub fn text_of(listings: [Listing]) -> Text {
   for listing in listings {
     contacts = names(listings, listing.contacts, " ")
     list = if contacts.is_empty() { "" } else { " knows {contacts}" }
-    fallbacks = listing.fallbacks.map(fallback => " or {fallback}").join("")
-    text.add("{listing.name} proposes {listing.proposal}{fallbacks}{list}\n")
+    fallbacks = listing.offer.fallbacks.map(fallback => " or {fallback}").join("")
+    text.add("{listing.name} proposes {listing.offer.proposal}{fallbacks}{list}\n")
   }
 
   text
@@ -78,7 +81,8 @@ pub fn cores(listings: [Listing]) -> List<List<Id>> {
 }
 
 pub fn can_run(listing: Listing, baseline: Str) -> Bool {
-  listing.proposal == baseline or listing.fallbacks.any(fallback => fallback == baseline)
+  listing.offer.proposal == baseline
+    or listing.offer.fallbacks.any(fallback => fallback == baseline)
 }
 
 pub data Score { baseline: Text, runners: Int, proposers: Int }
@@ -92,7 +96,7 @@ pub fn scores(listings: [Listing]) -> List<Score> {
     for proposers in reverse 0..=runners {
       for mod in Mod.all {
         if core.count(id => can_run(listings[id], mod.name)) == runners
-            and core.count(id => listings[id].proposal == mod.name) == proposers {
+            and core.count(id => listings[id].offer.proposal == mod.name) == proposers {
           scores.push(Score { baseline: mod.name, runners, proposers })
         }
       }
@@ -112,7 +116,7 @@ pub fn winner(listings: [Listing]) -> Text {
 }
 
 pub fn without_fallbacks(listings: [Listing]) -> List<Listing> {
-  listings.map(listing => Listing { ..listing, fallbacks: [] })
+  listings.map(listing => Listing { ..listing, offer: Offer { proposal: listing.offer.proposal } })
 }
 
 // Some of the servers' names, in any order and perhaps repeated.

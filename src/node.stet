@@ -3,8 +3,9 @@
 import ./discovery { Discovery, Standing, is_right }
 import ./election { Election, Majority, Round, Vote, is_honest, is_true_count, is_winner }
 import ./message { Envelope, Message, answers, are_true, is_question, is_true }
+import ./offer { Baseline }
 import ./reach { has_one_core, is_in_core, reaches }
-import ./roster { Baseline, Id, Listing, Roster }
+import ./roster { Id, Listing, Roster }
 
 pub type Basis = counted(Majority) | told_by(Id)
 pub data Decision { baseline: Baseline, basis: Basis }
@@ -188,7 +189,12 @@ fn Server.take_stand(edit self) {
   @standing = @discovery.standing()
   if @standing != :core { return }
   proof reach.member_finds_the_core(@roster, @id)
-  first_vote = Vote { round: :first, baseline: @listing.proposal, fallbacks: @listing.fallbacks }
+  first_vote = Vote {
+    round: :first,
+    baseline: @listing.offer.proposal,
+    fallbacks: @listing.offer.fallbacks,
+  }
+
   @election = Election.new(@roster, @id, first_vote, @discovery.found())
   @count_own_vote()
 }

@@ -5,38 +5,24 @@
 part of roster
 
 // A line whose contacts are still names, since they may be listed further down.
-data Entry {
-  line_number: Int,
-  name: Text,
-  proposal: Baseline,
-  fallbacks: List<Baseline>,
-  contacts: List<Text>,
-}
+data Entry { line_number: Int, name: Text, offer: Offer, contacts: List<Text> }
 
 spec fn Entry.has_no_comma(self) -> Bool {
-  not @name.has(',')
-    and not @proposal.has(',')
-    and every fallback in @fallbacks { not fallback.has(',') }
+  not @name.has(',') and every baseline in @offer.baselines() { not baseline.has(',') }
 }
 
 // The lines that aren't blank or only a comment.
 spec fn server_lines(lines: [Str]) -> [Str] { lines.filter(line => words_of(line).size > 0) }
 
 // The line reads NAME proposes BASELINE [or BASELINE]... [knows NAME...], with just these words.
-spec fn says(
-  line: Str,
-  name: Text,
-  proposal: Baseline,
-  fallbacks: [Baseline],
-  contacts: [Text],
-) -> Bool {
+spec fn says(line: Str, name: Text, offer: Offer, contacts: [Text]) -> Bool {
   words = words_of(line)
-  end = 3 + 2 * fallbacks.size
+  end = 3 + 2 * offer.fallbacks.size
   words.size >= end
     and words[0] == name
     and words[1] == "proposes"
-    and words[2] == proposal
-    and (every at, fallback in fallbacks {
+    and words[2] == offer.proposal
+    and (every at, fallback in offer.fallbacks {
       words[3 + 2 * at] == "or" and words[4 + 2 * at] == fallback and fallback != "knows"
     })
     and if words.size == end {
@@ -49,13 +35,13 @@ spec fn says(
     }
 }
 
-proof fn knows_is_no_fallback(line: Str, name: Text, proposal: Baseline, fallbacks: [Baseline]) {
-  claim if says(line, name, proposal, fallbacks, []) { not words_of(line)[3..].has("knows") }
+proof fn knows_is_no_fallback(line: Str, name: Text, offer: Offer) {
+  claim if says(line, name, offer, []) { not words_of(line)[3..].has("knows") }
 
   // After the proposal, the words come in pairs of `or` and a fallback.
-  if says(line, name, proposal, fallbacks, []) {
+  if says(line, name, offer, []) {
     prove every at in 3..words_of(line).size {
-      words_of(line)[at] == "or" or words_of(line)[at] == fallbacks[(at - 3) / 2]
+      words_of(line)[at] == "or" or words_of(line)[at] == offer.fallbacks[(at - 3) / 2]
     }
   }
 }
@@ -69,8 +55,7 @@ pub fn Roster.parse(text: Str) -> Roster {
       says(
         written[id],
         listing.name,
-        listing.proposal,
-        listing.fallbacks,
+        listing.offer,
         listing.contacts.map(contact => result.listings[contact].name),
       )
     }
@@ -80,12 +65,12 @@ pub fn Roster.parse(text: Str) -> Roster {
   claim if succeeds {
     every id, listing in result.listings {
       if listing.contacts.is_empty() {
-        words_of(written[id]).size == 3 + 2 * listing.fallbacks.size
+        words_of(written[id]).size == 3 + 2 * listing.offer.fallbacks.size
           and not words_of(written[id])[3..].has("knows")
       }
     }
   } by {
-    knows_is_no_fallback(written[id], listing.name, listing.proposal, listing.fallbacks)
+    knows_is_no_fallback(written[id], listing.name, listing.offer)
   }
 
   var entries = List<Entry>(), ids = Map<Text, Id>()
@@ -97,13 +82,7 @@ pub fn Roster.parse(text: Str) -> Roster {
     invariant every entry in entries { not shows_as_comment(entry.name.char_list()) }
     invariant entries.size == server_lines(lines[..index]).size
     invariant every id, entry in entries {
-      says(
-        server_lines(lines[..index])[id],
-        entry.name,
-        entry.proposal,
-        entry.fallbacks,
-        entry.contacts,
-      )
+      says(server_lines(lines[..index])[id], entry.name, entry.offer, entry.contacts)
     }
 
     entry = parse_line(line, index + 1) else continue
@@ -121,7 +100,7 @@ pub fn Roster.parse(text: Str) -> Roster {
   baselines = baseline_mentions(entries)
   check_spellings(baselines)
   prove every entry in entries {
-    every word in [entry.proposal] + entry.fallbacks {
+    every word in entry.offer.baselines() {
       baselines.has(Mention { line_number: entry.line_number, word })
     }
   }
@@ -133,7 +112,7 @@ pub fn Roster.parse(text: Str) -> Roster {
 fn parse_line(line: Str, line_number: Int) -> Entry? {
   claim if succeeds { (result is none) == (words_of(line).size == 0) }
   claim if succeeds and result is some(entry) {
-    says(line, entry.name, entry.proposal, entry.fallbacks, entry.contacts)
+    says(line, entry.name, entry.offer, entry.contacts)
   }
 
   claim if succeeds and result is some(entry) { entry.has_no_comma() }
@@ -158,22 +137,21 @@ fn parse_line(line: Str, line_number: Int) -> Entry? {
     fail Mistake.comma(line_number, word)
   }
 
-  Entry { line_number, name, proposal, fallbacks, contacts }
+  Entry { line_number, name, offer: Offer { proposal, fallbacks }, contacts }
 }
 
 // Every proposal and fallback, in reading order.
 fn baseline_mentions(entries: [Entry]) -> List<Mention> {
   claim every entry in entries {
-    result.has(Mention { line_number: entry.line_number, word: entry.proposal })
-      and every word in entry.fallbacks {
-        result.has(Mention { line_number: entry.line_number, word })
-      }
+    every word in entry.offer.baselines() {
+      result.has(Mention { line_number: entry.line_number, word })
+    }
   }
 
   var mentions = List<Mention>()
   for entry in entries {
-    mentions.push(Mention { line_number: entry.line_number, word: entry.proposal })
-    for word in entry.fallbacks {
+    mentions.push(Mention { line_number: entry.line_number, word: entry.offer.proposal })
+    for word in entry.offer.fallbacks {
       mentions.push(Mention { line_number: entry.line_number, word })
     }
   }
@@ -184,13 +162,12 @@ fn baseline_mentions(entries: [Entry]) -> List<Mention> {
 fn Entry.resolve(self, ids: Map<Text, Id>) -> Listing {
   claim if succeeds {
     result.name == @name
-      and result.proposal == @proposal
-      and result.fallbacks == @fallbacks
+      and result.offer == @offer
       and result.contacts.size == @contacts.size
       and every at, contact in result.contacts { ids.get(@contacts[at]) == contact }
   }
 
   contacts =
     @contacts.map(name => ids.get(name) else fail Mistake.unknown_contact(@line_number, name))
-  Listing { name: @name, proposal: @proposal, fallbacks: @fallbacks, contacts }
+  Listing { name: @name, offer: @offer, contacts }
 }

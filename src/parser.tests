@@ -10,15 +10,16 @@ test "a roster reads back as it was written" (sketches: model.Sketches) {
 
 test "a server may be named after a keyword" {
   roster = Roster.parse("knows proposes proposes knows knows")
-  expect roster.listings == [Listing { name: "knows", proposal: "proposes", contacts: [0] }]
+  expect roster.listings
+    == [Listing { name: "knows", offer: Offer { proposal: "proposes" }, contacts: [0] }]
 }
 
 test "a contact may be listed before or after the server that knows it" {
   roster = Roster.parse("a proposes x knows c b\nb proposes y knows a\nc proposes x")
   expect roster.listings == [
-    Listing { name: "a", proposal: "x", contacts: [2, 1] },
-    Listing { name: "b", proposal: "y", contacts: [0] },
-    Listing { name: "c", proposal: "x", contacts: [] },
+    Listing { name: "a", offer: Offer { proposal: "x" }, contacts: [2, 1] },
+    Listing { name: "b", offer: Offer { proposal: "y" }, contacts: [0] },
+    Listing { name: "c", offer: Offer { proposal: "x" }, contacts: [] },
   ]
 }
 
@@ -40,7 +41,7 @@ test "a contact list may be left out, but not left empty" {
     expect Roster.parse(text) fails :malformed(1)
   } else {
     expect Roster.parse(text).listings
-      == [Listing { name, proposal, contacts: List.filled(count, Id(0)) }]
+      == [Listing { name, offer: Offer { proposal }, contacts: List.filled(count, Id(0)) }]
   }
 }
 
@@ -66,8 +67,16 @@ test "fallbacks are kept as written, and may be called or" {
   roster =
     Roster.parse("or proposes or or or or y or y knows or\nb proposes knows or proposes # or z")
   expect roster.listings == [
-    Listing { name: "or", proposal: "or", fallbacks: ["or", "y", "y"], contacts: [0] },
-    Listing { name: "b", proposal: "knows", fallbacks: ["proposes"], contacts: [] },
+    Listing {
+      name: "or",
+      offer: Offer { proposal: "or", fallbacks: ["or", "y", "y"] },
+      contacts: [0],
+    },
+    Listing {
+      name: "b",
+      offer: Offer { proposal: "knows", fallbacks: ["proposes"] },
+      contacts: [],
+    },
   ]
 }
 

@@ -1,5 +1,6 @@
 // One member's count of one round of the core's vote.
-import ./roster { Baseline, Id }
+import ./offer { Baseline }
+import ./roster { Id }
 
 pub type Poll {
   // Each member has a seat, which is its position both here and in `votes`.

@@ -4,8 +4,9 @@ import ./discovery { Standing }
 import ./election { Round, Vote }
 import ./message { Envelope, Message }
 import ./node { Basis }
-import ./roster { Baseline, Id, Roster }
-import ./runoff { Offer, Tally }
+import ./offer { Baseline }
+import ./roster { Id, Roster }
+import ./runoff { Tally }
 import ./simulation { Finding, Happening, Outcome }
 
 // The name of each of these servers, with commas between them.
@@ -52,7 +53,7 @@ pub fn outcome_text(community: Community, outcome: Outcome, left_out: [Text]) ->
   text.add("Core: {names_text(community.roster, community.core)}\n")
   text.add("Proposals in the core: {proposals_text(community)}\n")
   choice = outcome.findings[0].decision.baseline
-  if community.roster.listings.any(listing => not listing.fallbacks.is_empty()) {
+  if community.roster.listings.any(listing => not listing.offer.fallbacks.is_empty()) {
     text.add("Can run in the core: {runners_text(community)}\n")
     text.add("Can't run the choice: {left_behind_text(community.roster, choice)}\n")
   }
@@ -98,16 +99,16 @@ table round_text(round: Round) -> Str {
 // The most popular come first.
 fn proposals_text(community: Community) -> Text {
   var counts = Map<Text, Int>()
-  for id in community.core { counts.increment(community.roster.listings[id].proposal) }
+  for id in community.core {
+    counts.increment(community.roster.listings[id].offer.proposal)
+  }
+
   ranked = counts.entry_list().sorted_by(entry => (-entry.value, entry.key[..]))
   ranked.map(entry => "{entry.key} ({entry.value})").join(", ")
 }
 
 fn runners_text(community: Community) -> Text {
-  tally = Tally.of(community.core.map(id => {
-    listing = community.roster.listings[id]
-    Offer { proposal: listing.proposal, fallbacks: listing.fallbacks }
-  }))
+  tally = Tally.of(community.core.map(id => community.roster.listings[id].offer))
 
   tally.ranked()
     .map(baseline => {
@@ -120,7 +121,7 @@ fn runners_text(community: Community) -> Text {
 fn left_behind_text(roster: Roster, choice: Baseline) -> Text {
   // It names just the servers that have the choice neither as a proposal nor as a fallback.
   spec left = range_list(0, roster.listings.size)
-    .filter(id => not roster.listings[id].baselines().has(choice))
+    .filter(id => not roster.listings[id].offer.baselines().has(choice))
   claim if left.size == 0 { result == "no server" } else { result.bytes == name_list(roster, left) }
 
   unable = unable_to_run(roster, choice)
@@ -130,11 +131,13 @@ fn left_behind_text(roster: Roster, choice: Baseline) -> Text {
 // The servers that can't run this baseline, in the roster's order.
 fn unable_to_run(roster: Roster, baseline: Baseline) -> List<Id> {
   claim result == range_list(0, roster.listings.size)
-    .filter(id => not roster.listings[id].baselines().has(baseline))
+    .filter(id => not roster.listings[id].offer.baselines().has(baseline))
 
   var unable = List<Id>()
   for id, listing in roster.listings {
-    if listing.proposal != baseline and not listing.fallbacks.has(baseline) { unable.push(id) }
+    if listing.offer.proposal != baseline and not listing.offer.fallbacks.has(baseline) {
+      unable.push(id)
+    }
   }
 
   unable

@@ -8,7 +8,7 @@ fn expected_basis(listings: [Listing], basis: Basis) -> Text {
   if basis is :told_by(other) { return "as told by s{other}" }
   (core, winner) = (model.cores(listings)[0], model.winner(listings))
   needed = core.size / 2 + 1
-  is_split = core.count(id => listings[id].proposal == winner) < needed
+  is_split = core.count(id => listings[id].offer.proposal == winner) < needed
   round = if is_split { "the runoff" } else { "the first round" }
   "on {needed} of {core.size} votes in {round}"
 }
@@ -39,7 +39,7 @@ fn expected_proposals(listings: [Listing], core: [Id]) -> Text {
   var ranked = List<Text>()
   for count in reverse 1..=core.size {
     for proposal in model.Mod.all {
-      if core.count(id => listings[id].proposal == proposal.name) == count {
+      if core.count(id => listings[id].offer.proposal == proposal.name) == count {
         ranked.push("{proposal.name} ({count})")
       }
     }

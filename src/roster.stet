@@ -2,6 +2,7 @@
 // parts: the parser, and leaving servers out.
 import ./lexer { read_words, shows_as_comment, trim_byte_order_marks, words_of }
 import ./mistake { Mistake }
+import ./offer { Baseline, Offer }
 import ./spelling { Mention, check_spellings, is_respelling }
 
 part parser, without
@@ -9,18 +10,8 @@ part parser, without
 // A server's address, which is its position in the roster.
 pub type Id = Size
 
-pub type Baseline = Text
-
 // All that one server knows when it starts.
-pub data Listing {
-  name: Text,
-  proposal: Baseline,
-  // As they were written, so one may repeat another, or the proposal.
-  fallbacks: List<Baseline> = [],
-  contacts: List<Id>,
-}
-
-pub spec fn Listing.baselines(self) -> [Baseline] { [@proposal] + @fallbacks }
+pub data Listing { name: Text, offer: Offer, contacts: List<Id> }
 
 pub type Roster { pub readonly listings: List<Listing> }
   claim @listings.size > 0
@@ -37,7 +28,8 @@ pub type Roster { pub readonly listings: List<Listing> }
 
   // No stray comma makes another name or baseline.
   claim every listing in @listings {
-    not listing.name.has(',') and every baseline in listing.baselines() { not baseline.has(',') }
+    not listing.name.has(',')
+      and every baseline in listing.offer.baselines() { not baseline.has(',') }
   }
 
   // No server comes from a line that shows as a comment.
@@ -46,8 +38,8 @@ pub type Roster { pub readonly listings: List<Listing> }
   // No second spelling gives a server another vote, or splits the votes for a baseline.
   claim every one in @listings {
     every other in @listings {
-      not is_respelling(one.name, other.name) and every mine in one.baselines() {
-        every theirs in other.baselines() { not is_respelling(mine, theirs) }
+      not is_respelling(one.name, other.name) and every mine in one.offer.baselines() {
+        every theirs in other.offer.baselines() { not is_respelling(mine, theirs) }
       }
     }
   }

@@ -1,8 +1,5 @@
 // Which baseline the members back when none has a majority: the proposal that the most can run.
-import ./roster { Baseline }
-
-// What one member can run.
-pub data Offer { proposal: Baseline, fallbacks: List<Baseline> }
+import ./offer { Baseline, Offer }
 
 pub spec fn runners(offers: [Offer], baseline: Baseline) -> Int {
   offers.count(offer => offer.proposal == baseline or offer.fallbacks.has(baseline))

@@ -7,8 +7,9 @@ import ./election { has_majority, is_split, members_who_can_run }
 import ./message { Envelope }
 import ./network { Delay, Event, Network, is_possible }
 import ./node { Decision, Server, is_sound }
+import ./offer { Baseline }
 import ./reach { core_members, is_in_core, reachable }
-import ./roster { Baseline, Id, Roster }
+import ./roster { Id, Roster }
 
 pub data Conditions { seed: u64, max_delay: Delay, restarts: u32 }
 
@@ -47,7 +48,7 @@ pub fn run(community: Community, conditions: Conditions, observe: fn(Int, Happen
 
   claim every finding in result.findings {
     any id in 0..roster.listings.size {
-      is_in_core(roster, id) and roster.listings[id].proposal == finding.decision.baseline
+      is_in_core(roster, id) and roster.listings[id].offer.proposal == finding.decision.baseline
     }
   } by {
     election.winner_was_proposed(roster, finding.decision.baseline)
@@ -68,7 +69,7 @@ pub fn run(community: Community, conditions: Conditions, observe: fn(Int, Happen
   claim every finding in result.findings {
     every member in core_members(roster) {
       if is_split(roster) {
-        members_who_can_run(roster, roster.listings[member].proposal)
+        members_who_can_run(roster, roster.listings[member].offer.proposal)
           <= members_who_can_run(roster, finding.decision.baseline)
       }
     }

@@ -46,8 +46,7 @@ pub fn Roster.without(self, names: [Text]) -> Roster {
   claim if succeeds {
     result.listings.size == kept.size and every id, listing in result.listings {
       listing.name == kept[id].name
-        and listing.proposal == kept[id].proposal
-        and listing.fallbacks == kept[id].fallbacks
+        and listing.offer == kept[id].offer
         and result.contact_names(listing) == @contacts_without(kept[id], names)
     }
   }
@@ -97,9 +96,7 @@ pub fn Roster.without(self, names: [Text]) -> Roster {
 
   // No word is new, so there's still no comma and no second spelling.
   prove every listing in listings {
-    any was in @listings {
-      was.name == listing.name and was.baselines() == listing.baselines()
-    }
+    any was in @listings { was.name == listing.name and was.offer == listing.offer }
   }
 
   roster = Roster { listings }
