@@ -253,8 +253,8 @@ pub spec fn members_who_can_run(roster: Roster, baseline: Baseline) -> Int {
   core_members(roster).count(id => roster.listings[id].offer.baselines().has(baseline))
 }
 
-proof fn runners_are_members(roster: Roster, baseline: Baseline) {
-  claim runoff.runners(offers(roster), baseline) == members_who_can_run(roster, baseline)
+proof fn offers_are_the_members(roster: Roster, baseline: Baseline) {
+  claim runoff.able_to_run(offers(roster), baseline) == members_who_can_run(roster, baseline)
 }
 
 // If the core is split, no member's proposal can be run by more members than the winner.
@@ -265,6 +265,6 @@ pub proof fn winner_suits_the_most(roster: Roster, winner: Baseline, member: Id)
       <= members_who_can_run(roster, winner)
   }
 
-  runners_are_members(roster, winner)
-  runners_are_members(roster, roster.listings[member].offer.proposal)
+  offers_are_the_members(roster, winner)
+  offers_are_the_members(roster, roster.listings[member].offer.proposal)
 }

@@ -85,19 +85,19 @@ pub fn can_run(listing: Listing, baseline: Str) -> Bool {
     or listing.offer.fallbacks.any(fallback => fallback == baseline)
 }
 
-pub data Score { baseline: Text, runners: Int, proposers: Int }
+pub data Score { baseline: Text, able: Int, proposers: Int }
 
 // Every baseline that a member can run. First by how many can, then by how many proposed it, and
 // then in byte order, which is the order of Mod's cases.
 pub fn scores(listings: [Listing]) -> List<Score> {
   core = cores(listings)[0]
   var scores = List<Score>()
-  for runners in reverse 1..=core.size {
-    for proposers in reverse 0..=runners {
+  for able in reverse 1..=core.size {
+    for proposers in reverse 0..=able {
       for mod in Mod.all {
-        if core.count(id => can_run(listings[id], mod.name)) == runners
+        if core.count(id => can_run(listings[id], mod.name)) == able
             and core.count(id => listings[id].offer.proposal == mod.name) == proposers {
-          scores.push(Score { baseline: mod.name, runners, proposers })
+          scores.push(Score { baseline: mod.name, able, proposers })
         }
       }
     }

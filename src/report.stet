@@ -54,8 +54,8 @@ pub fn outcome_text(community: Community, outcome: Outcome, left_out: [Text]) ->
   text.add("Proposals in the core: {proposals_text(community)}\n")
   choice = outcome.findings[0].decision.baseline
   if community.roster.listings.any(listing => not listing.offer.fallbacks.is_empty()) {
-    text.add("Can run in the core: {runners_text(community)}\n")
-    text.add("Can't run the choice: {left_behind_text(community.roster, choice)}\n")
+    text.add("Can run in the core: {able_to_run_text(community)}\n")
+    text.add("Can't run the choice: {unable_to_run_text(community.roster, choice)}\n")
   }
 
   text.add("Choice: {choice}\n")
@@ -107,25 +107,29 @@ fn proposals_text(community: Community) -> Text {
   ranked.map(entry => "{entry.key} ({entry.value})").join(", ")
 }
 
-fn runners_text(community: Community) -> Text {
+fn able_to_run_text(community: Community) -> Text {
   tally = Tally.of(community.core.map(id => community.roster.listings[id].offer))
 
   tally.ranked()
     .map(baseline => {
       hint = if tally.proposers_of(baseline) == 0 { ", not proposed" } else { "" }
-      "{baseline} ({tally.runners_of(baseline)}{hint})"
+      "{baseline} ({tally.able_to_run(baseline)}{hint})"
     })
     .join(", ")
 }
 
-fn left_behind_text(roster: Roster, choice: Baseline) -> Text {
+fn unable_to_run_text(roster: Roster, choice: Baseline) -> Text {
   // It names just the servers that have the choice neither as a proposal nor as a fallback.
-  spec left = range_list(0, roster.listings.size)
+  spec unable = range_list(0, roster.listings.size)
     .filter(id => not roster.listings[id].offer.baselines().has(choice))
-  claim if left.size == 0 { result == "no server" } else { result.bytes == name_list(roster, left) }
+  claim if unable.size == 0 {
+    result == "no server"
+  } else {
+    result.bytes == name_list(roster, unable)
+  }
 
-  unable = unable_to_run(roster, choice)
-  if unable.is_empty() { "no server" } else { names_text(roster, unable) }
+  ids = unable_to_run(roster, choice)
+  if ids.is_empty() { "no server" } else { names_text(roster, ids) }
 }
 
 // The servers that can't run this baseline, in the roster's order.

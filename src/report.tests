@@ -52,8 +52,8 @@ fn expected_proposals(listings: [Listing], core: [Id]) -> Text {
 fn expected_fallback_lines(listings: [Listing]) -> List<Text> {
   if listings == model.without_fallbacks(listings) { return [] }
   scores = model.scores(listings).map(score => match score.proposers {
-    0 => "{score.baseline} ({score.runners}, not proposed)"
-    else => "{score.baseline} ({score.runners})"
+    0 => "{score.baseline} ({score.able}, not proposed)"
+    else => "{score.baseline} ({score.able})"
   })
 
   unable = listings.filter(listing => not model.can_run(listing, model.winner(listings)))

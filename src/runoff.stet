@@ -1,7 +1,7 @@
 // Which baseline the members back when none has a majority: the proposal that the most can run.
 import ./offer { Baseline, Offer }
 
-pub spec fn runners(offers: [Offer], baseline: Baseline) -> Int {
+pub spec fn able_to_run(offers: [Offer], baseline: Baseline) -> Int {
   offers.count(offer => offer.proposal == baseline or offer.fallbacks.has(baseline))
 }
 
@@ -11,8 +11,8 @@ pub spec fn proposers(offers: [Offer], baseline: Baseline) -> Int {
 
 // More can run it than the rival, or else more proposed it, or else it's no later in byte order.
 pub spec fn holds_off(offers: [Offer], baseline: Baseline, rival: Baseline) -> Bool {
-  if runners(offers, baseline) != runners(offers, rival) {
-    runners(offers, baseline) > runners(offers, rival)
+  if able_to_run(offers, baseline) != able_to_run(offers, rival) {
+    able_to_run(offers, baseline) > able_to_run(offers, rival)
   } else if proposers(offers, baseline) != proposers(offers, rival) {
     proposers(offers, baseline) > proposers(offers, rival)
   } else {
@@ -27,40 +27,38 @@ pub spec fn leads(offers: [Offer], baseline: Baseline) -> Bool {
 }
 
 // How many members can run each baseline, and how many proposed it.
-pub type Tally { runners: Map<Baseline, Int>, proposers: Map<Baseline, Int> }
+pub type Tally { able: Map<Baseline, Int>, proposers: Map<Baseline, Int> }
 
 pub fn Tally.of(offers: [Offer]) -> Tally {
   claim every baseline: Baseline {
-    result.runners_of(baseline) == runners(offers, baseline)
+    result.able_to_run(baseline) == able_to_run(offers, baseline)
       and result.proposers_of(baseline) == proposers(offers, baseline)
   }
 
-  var tally = Tally { runners: Map(), proposers: Map() }
+  var tally = Tally { able: Map(), proposers: Map() }
   for offer in offers {
     tally.proposers.increment(offer.proposal)
-    tally.runners.increment(offer.proposal)
+    tally.able.increment(offer.proposal)
 
     // A member counts once for a baseline, however often it names it.
     for fallback in Set.of(offer.fallbacks) {
-      if fallback != offer.proposal { tally.runners.increment(fallback) }
+      if fallback != offer.proposal { tally.able.increment(fallback) }
     }
   }
 
   tally
 }
 
-pub fn Tally.runners_of(self, baseline: Str) -> Int { @runners.get(baseline) else 0 }
+pub fn Tally.able_to_run(self, baseline: Str) -> Int { @able.get(baseline) else 0 }
 pub fn Tally.proposers_of(self, baseline: Str) -> Int { @proposers.get(baseline) else 0 }
 
 // The baseline with the lowest rank is ahead.
 fn Tally.rank(self, baseline: Str) -> (Int, Int, Str) {
-  (-@runners_of(baseline), -@proposers_of(baseline), baseline)
+  (-@able_to_run(baseline), -@proposers_of(baseline), baseline)
 }
 
 // Every baseline that a member can run, proposed or not, in the runoff's order.
-pub fn Tally.ranked(self) -> List<Baseline> {
-  @runners.keys().sorted_by(baseline => @rank(baseline))
-}
+pub fn Tally.ranked(self) -> List<Baseline> { @able.keys().sorted_by(baseline => @rank(baseline)) }
 
 pub fn leader(offers: [Offer]) -> Baseline {
   require offers.size > 0

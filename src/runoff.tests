@@ -11,7 +11,7 @@ test leader_of {
   "z y x z"       => "z"
   "z y z y x"     => "y"
   "1.9 1.10"      => "1.10"
-  "a a z b/z c/z" => "z"  // More can run it than the front-runner.
+  "a a z b/z c/z" => "z"  // More can run it than a, which more proposed.
   "y/a x/a"       => "x"  // Nobody proposed a.
   "z z a b/a"     => "z"  // As many can run a, but fewer proposed it.
   "y/x x/y"       => "x"

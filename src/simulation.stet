@@ -65,7 +65,7 @@ pub fn run(community: Community, conditions: Conditions, observe: fn(Int, Happen
     election.one_winner(roster, baseline, finding.decision.baseline)
   }
 
-  // Without a majority, no member's proposal would have left fewer members behind.
+  // Without a majority, no member's proposal can be run by more members than the choice.
   claim every finding in result.findings {
     every member in core_members(roster) {
       if is_split(roster) {
