@@ -51,10 +51,11 @@ pub fn outcome_text(community: Community, outcome: Outcome, left_out: [Text]) ->
   )
   if not left_out.is_empty() { text.add("Left out: {left_out.join(", ")}\n") }
   text.add("Core: {names_text(community.roster, community.core)}\n")
-  text.add("Proposals in the core: {proposals_text(community)}\n")
+  tally = Tally.of(community.core.map(id => community.roster.listings[id].offer))
+  text.add("Proposals in the core: {proposals_text(tally)}\n")
   choice = outcome.findings[0].decision.baseline
   if community.roster.listings.any(listing => not listing.offer.fallbacks.is_empty()) {
-    text.add("Can run in the core: {able_to_run_text(community)}\n")
+    text.add("Can run in the core: {able_to_run_text(tally)}\n")
     text.add("Can't run the choice: {unable_to_run_text(community.roster, choice)}\n")
   }
 
@@ -96,20 +97,11 @@ table round_text(round: Round) -> Str {
   :runoff => "the runoff"
 }
 
-// The most popular come first.
-fn proposals_text(community: Community) -> Text {
-  var counts = Map<Text, Int>()
-  for id in community.core {
-    counts.increment(community.roster.listings[id].offer.proposal)
-  }
-
-  ranked = counts.entry_list().sorted_by(entry => (-entry.value, entry.key[..]))
-  ranked.map(entry => "{entry.key} ({entry.value})").join(", ")
+fn proposals_text(tally: Tally) -> Text {
+  tally.proposals().map(baseline => "{baseline} ({tally.proposers_of(baseline)})").join(", ")
 }
 
-fn able_to_run_text(community: Community) -> Text {
-  tally = Tally.of(community.core.map(id => community.roster.listings[id].offer))
-
+fn able_to_run_text(tally: Tally) -> Text {
   tally.ranked()
     .map(baseline => {
       hint = if tally.proposers_of(baseline) == 0 { ", not proposed" } else { "" }

@@ -60,6 +60,11 @@ fn Tally.rank(self, baseline: Str) -> (Int, Int, Str) {
 // Every baseline that a member can run, proposed or not, in the runoff's order.
 pub fn Tally.ranked(self) -> List<Baseline> { @able.keys().sorted_by(baseline => @rank(baseline)) }
 
+// Every baseline that a member proposed, with the most popular first, and then in byte order.
+pub fn Tally.proposals(self) -> List<Baseline> {
+  @proposers.entry_list().sorted_by(entry => (-entry.value, entry.key[..])).map(entry => entry.key)
+}
+
 pub fn leader(offers: [Offer]) -> Baseline {
   require offers.size > 0
   claim leads(offers, result)
