@@ -9,3 +9,17 @@ pub data Offer {
 }
 
 pub spec fn Offer.baselines(self) -> [Baseline] { [@proposal] + @fallbacks }
+
+pub fn Offer.can_run(self, baseline: Baseline) -> Bool {
+  claim result == @baselines().has(baseline)
+
+  @proposal == baseline or @fallbacks.has(baseline)
+}
+
+// Visits the proposal, and then the fallbacks. Each comes once, however often it was written.
+pub fn Offer.each_baseline(self, visit: fn(Str)) {
+  visit(@proposal)
+  for fallback in Set.of(@fallbacks.map(fallback => fallback[..])) {
+    if fallback != @proposal { visit(fallback) }
+  }
+}

@@ -92,17 +92,11 @@ pub fn Roster.parse(text: Str) -> Roster {
   }
 
   if entries.is_empty() { fail Mistake.no_servers }
-  check_spellings(entries.map(entry => Mention {
-    line_number: entry.line_number,
-    word: entry.name,
-  }))
-
+  check_spellings(entries.map(entry => entry.mention(entry.name)))
   baselines = baseline_mentions(entries)
   check_spellings(baselines)
   prove every entry in entries {
-    every word in entry.offer.baselines() {
-      baselines.has(Mention { line_number: entry.line_number, word })
-    }
+    every word in entry.offer.baselines() { baselines.has(entry.mention(word)) }
   }
 
   Roster { listings: entries.map(entry => entry.resolve(ids)) }
@@ -140,20 +134,17 @@ fn parse_line(line: Str, line_number: Int) -> Entry? {
   Entry { line_number, name, offer: Offer { proposal, fallbacks }, contacts }
 }
 
-// Every proposal and fallback, in reading order.
+fn Entry.mention(self, word: Str) -> Mention { Mention { line_number: @line_number, word } }
+
+// Each line's baselines, in reading order.
 fn baseline_mentions(entries: [Entry]) -> List<Mention> {
   claim every entry in entries {
-    every word in entry.offer.baselines() {
-      result.has(Mention { line_number: entry.line_number, word })
-    }
+    every word in entry.offer.baselines() { result.has(entry.mention(word)) }
   }
 
   var mentions = List<Mention>()
   for entry in entries {
-    mentions.push(Mention { line_number: entry.line_number, word: entry.offer.proposal })
-    for word in entry.offer.fallbacks {
-      mentions.push(Mention { line_number: entry.line_number, word })
-    }
+    entry.offer.each_baseline(word => mentions.push(entry.mention(word)))
   }
 
   mentions

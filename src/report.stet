@@ -131,9 +131,7 @@ fn unable_to_run(roster: Roster, baseline: Baseline) -> List<Id> {
 
   var unable = List<Id>()
   for id, listing in roster.listings {
-    if listing.offer.proposal != baseline and not listing.offer.fallbacks.has(baseline) {
-      unable.push(id)
-    }
+    if not listing.offer.can_run(baseline) { unable.push(id) }
   }
 
   unable

@@ -38,12 +38,7 @@ pub fn Tally.of(offers: [Offer]) -> Tally {
   var tally = Tally { able: Map(), proposers: Map() }
   for offer in offers {
     tally.proposers.increment(offer.proposal)
-    tally.able.increment(offer.proposal)
-
-    // A member counts once for a baseline, however often it names it.
-    for fallback in Set.of(offer.fallbacks) {
-      if fallback != offer.proposal { tally.able.increment(fallback) }
-    }
+    offer.each_baseline(baseline => tally.able.increment(baseline))
   }
 
   tally
