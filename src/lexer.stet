@@ -26,7 +26,7 @@ pub fn trim_byte_order_marks(line: Str) -> Str {
   rest
 }
 
-pub fn read_words(line: Str, line_number: Int) -> List<Text> {
+pub fn read_words(line: Str, line_number: Int) -> List<Str> {
   claim if succeeds {
     result.size == words_of(line).size and every at, word in result { word == words_of(line)[at] }
   }
@@ -37,7 +37,7 @@ pub fn read_words(line: Str, line_number: Int) -> List<Text> {
 
   // An editor may show this as two lines, and a comment on the first would hide the second.
   if unicode.trim(line).chars.any(is_line_break) { fail Mistake.odd_line_break(line_number) }
-  var words = List<Text>()
+  var words = List<Str>()
   for word in unicode.words(line) {
     if word.starts_with("#") { break }
     if word.chars.any(is_unprintable) or first_visible(word) == '#' {

@@ -123,7 +123,7 @@ fn parse_line(line: Str, line_number: Int) -> Entry? {
 
   contacts: List<Text> = match words[end..] {
     [] => []
-    ["knows", _, ..] => words[end + 1..]
+    ["knows", _, ..] => words[end + 1..].map(contact => copy contact)
     else => fail Mistake.malformed(line_number)
   }
 
