@@ -143,11 +143,15 @@ fn baseline_mentions(entries: [Entry]) -> List<Mention> {
   }
 
   var mentions = List<Mention>()
-  for entry in entries {
-    entry.offer.each_baseline(word => mentions.push(entry.mention(word)))
-  }
-
+  for entry in entries { entry.mention_baselines(edit mentions) }
   mentions
+}
+
+fn Entry.mention_baselines(self, edit mentions: List<Mention>) {
+  claim every mention in old mentions { mentions.has(mention) }
+  claim every word in @offer.baselines() { mentions.has(@mention(word)) }
+
+  @offer.each_baseline(word => mentions.push(@mention(word)))
 }
 
 fn Entry.resolve(self, ids: Map<Text, Id>) -> Listing {
