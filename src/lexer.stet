@@ -18,6 +18,7 @@ pub spec fn shows_as_comment(chars: [Char]) -> Bool {
 
 // Joining files can leave these at the start of any line.
 pub fn trim_byte_order_marks(line: Str) -> Str {
+  // It removes nothing but marks. Sizes are in bytes, and each mark takes three.
   claim line == "\u{feff}".repeat((line.size - result.size) / 3) + result
   claim not result.starts_with("\u{feff}")
 
@@ -35,12 +36,13 @@ pub fn read_words(line: Str, line_number: Int) -> List<Str> {
     every word in result { not shows_as_comment(word.char_list()) }
   }
 
-  // An editor may show this as two lines, and a comment on the first would hide the second.
+  // An editor may show this as two lines, and a comment on the first would hide the second. A break
+  // at either end of the line can hide nothing, so those are trimmed, and CR CR LF is accepted.
   if unicode.trim(line).chars.any(is_line_break) { fail Mistake.odd_line_break(line_number) }
   var words = List<Str>()
   for word in unicode.words(line) {
     if word.starts_with("#") { break }
-    if word.chars.any(is_unprintable) or first_visible(word) == '#' {
+    if word.chars.any(is_unprintable) or looks_like_comment(word) {
       fail Mistake.unprintable(line_number)
     }
 
@@ -60,6 +62,9 @@ fn is_unprintable(char: Char) -> Bool {
   char.is_unsafe_to_print() or char is '\u{2800}' | '\u{fff9}'..='\u{fffc}' | '\u{1d159}'
 }
 
-fn first_visible(word: Str) -> Char? {
-  word.char_list().first_where(char => not unicode.is_default_ignorable(char))
+// Whether the first character that shows is a #. After invisible characters, a # looks like the
+// start of a comment but isn't one, so a line that was commented out could become a server. The
+// invisible characters are the fault, so the word is refused as unprintable.
+fn looks_like_comment(word: Str) -> Bool {
+  word.char_list().first_where(char => not unicode.is_default_ignorable(char)) == '#'
 }

@@ -224,6 +224,9 @@ fn Server.count(edit self, voter: Id, vote: Vote) {
   decide(edit @decision, Decision { baseline: majority.baseline, basis: :counted(majority) })
 }
 
+// This takes just the field, and isn't a method. When `count` calls it, the election has closed and
+// there's no decision yet, so one of Server's claims is broken, and no method may be called until
+// that's mended.
 fn decide(edit saved: Decision?, decision: Decision) {
   if saved is none { saved = decision }
 }

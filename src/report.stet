@@ -53,6 +53,9 @@ pub fn outcome_text(community: Community, outcome: Outcome, left_out: [Text]) ->
   text.add("Core: {names_text(community.roster, community.core)}\n")
   tally = Tally.of(community.core.map(id => community.roster.listings[id].offer))
   text.add("Proposals in the core: {proposals_text(tally)}\n")
+
+  // Any finding would do, since `simulation.run` is proved to give every server the same choice.
+  // There's always a first, since a roster is never empty.
   choice = outcome.findings[0].decision.baseline
   if community.roster.listings.any(listing => not listing.offer.fallbacks.is_empty()) {
     text.add("Can run in the core: {able_to_run_text(tally)}\n")

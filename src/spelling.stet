@@ -48,7 +48,11 @@ pub fn check_spellings(mentions: [Mention]) {
 
     word = mention.word
 
-    // These differ only if an accent follows a Greek iota subscript, whose capital is a letter.
+    // The two keys differ only if an accent follows a Greek iota subscript, whose capital is a
+    // letter. Take α, the subscript and then an acute. Splitting the accents first moves the acute
+    // onto the α, which matches ᾴ, the same word typed another way. Folding the case first leaves
+    // it on the ι, which matches αί, the same word in another case. Each key misses the other's
+    // match. They share one map, since one word's first key may be another's second.
     as_typed = first_uses.get_or_insert(appearance(word), at)
     as_folded = first_uses.get_or_insert(appearance(unicode.fold_simple(word)), at)
     for use in [as_typed, as_folded] {

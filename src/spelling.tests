@@ -32,6 +32,8 @@ test is_refused {
   "ᾳ", "ΑΙ"                   => true
   "ᾳ", "αι"                   => true
   "ᾴ", "άι"                   => true
+  "α\u{345}\u{301}", "ᾴ"      => true  // Each of these two needs its own key in check_spellings.
+  "α\u{345}\u{301}", "αί"     => true
   "ᾴ", "αί"                   => false
   "άι", "αί"                  => false
 }
