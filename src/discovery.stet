@@ -69,6 +69,14 @@ pub fn Discovery.learn(edit self, server: Id, contacts: [Id]) -> List<Id> {
     if not @lists.has(contact) and @unanswered.add(contact) { strangers.push(contact) }
   }
 
+  // It holds one more list, which is this server's.
+  proof count_differs_at(
+    range_list(0, @roster.listings.size),
+    server,
+    id => not @lists.has(id),
+    id => not (old @lists).has(id),
+  )
+
   strangers
 }
 
